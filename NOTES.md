@@ -1,0 +1,22 @@
+# Notes
+
+## Open questions about the spec
+- **Can a domain be listed while the program runs?** Taken as no. A domain is a type, and its keys
+  are fixed when the program is built, since that's what lets a lookup never miss. Values may come
+  from anywhere.
+- **What is a "whole slice"?** Taken as a slice of the table, such as a row, a column or any other
+  set of keys, and not as an array of values in position order.
+- **Is giving a key the same value twice a conflict?** Taken as no, so that a row and a column may
+  cross where they agree. A single entry doesn't override a slice, though: if they differ, that's a
+  conflict.
+
+## What must always hold
+1. Every key has its own position in the array, and every position has a key, however the domain
+   was composed.
+2. A lookup never misses. It finds the value that was given to that key, and never another key's.
+3. A builder finishes exactly when every key has a value and no two sources disagree.
+4. An incomplete builder reports every key that's missing, once, and no other.
+5. Every conflict is reported, with both of its sources.
+6. Every key is in a set or in its complement, and never in both.
+7. Fixing a part of the key, swapping the parts or folding an axis never loses a value that it
+   should use, or moves one to the wrong key.
