@@ -1,0 +1,77 @@
+part of totalmap
+
+import type_parts { Nothing }
+
+// A domain: a type whose values correspond one to one with the positions from 0 up to `key_count`.
+// Everything else in the package relies on the claims here, and on nothing else about a key.
+pub trait Finite: Plain + Key reads, builds {
+  const key_count: Size
+
+  // Every key has a position in the array.
+  position(self) -> Size uses nothing
+    claim result < Self.key_count
+
+  // Every position has a key, and only one.
+  key_at(position: Size) -> Self uses nothing
+    require position < Self.key_count
+    claim result.position() == position
+    claim every key: Self {
+      if key.position() == position { identical(key, result) }
+    }
+
+  // How a message names the key. Optionals aren't Shown, so that trait wouldn't cover every domain.
+  label(self) -> Text uses nothing
+}
+
+// Returns all of a domain's keys, in order of position.
+pub fn all_keys<K: Finite>() -> List<K> {
+  claim result.size == K.key_count
+  claim every key: K { identical(result[key.position()], key) }
+
+  List.filled_by(K.key_count, position => K.key_at(position))
+}
+
+// A variant whose cases hold nothing is a list of keys already, and can't omit or repeat one.
+every variant of Nothing is Finite {
+  key_count = Self.facts.size
+
+  fn position(self) -> Size {
+    match self {
+      for case(_) => case.index
+    }
+  }
+
+  fn key_at(position: Size) -> Self {
+    match Int(position) {
+      for case in Self => case { for _ => never }
+      else => never
+    }
+  }
+
+  fn label(self) -> Text {
+    match self {
+      for case(_) => case.name
+    }
+  }
+}
+
+pub Bool is Finite {
+  key_count = 2
+
+  fn position(self) -> Size {
+    if self { 1 } else { 0 }
+  }
+
+  fn key_at(position: Size) -> Bool { position == 1 }
+  fn label(self) -> Text { "{self}" }
+}
+
+// The numbers from 0 to n - 1, such as `Below<24>` for the hours of a day.
+pub type Below<n> = distinct Int where 0 <= Int(it) < n
+
+pub Below<n> is Finite {
+  key_count = n
+  fn position(self) -> Size { Int(self) }
+  fn key_at(position: Size) -> Self { Below<n>(position) }
+  fn label(self) -> Text { "{self}" }
+}
