@@ -3,4 +3,4 @@
 
 pub module
 
-part domains
+part domains, composed

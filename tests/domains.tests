@@ -1,5 +1,5 @@
-import totalmap { Below, Finite, all_keys }
-import ./samples { Class, Day }
+import totalmap { Below, Either, Finite, all_keys }
+import ./samples { Class, Day, Nested }
 
 // Checks a domain against its keys, which each test writes out by hand.
 fn expect_keys<K: Finite>(keys: [K]) {
@@ -24,4 +24,58 @@ test "Below<n> has the numbers from 0 to n - 1" {
   expect_keys<Below<0>>([])
   expect Below<24>(23).label() == "23"
   expect Below<24>.of(24) is none and Below<24>.of(-1) is none
+}
+
+test "pairs go row by row" {
+  expect_keys<(Day, Class)>([
+    (:mon, :adult),
+    (:mon, :child),
+    (:tue, :adult),
+    (:tue, :child),
+    (:wed, :adult),
+    (:wed, :child),
+  ])
+}
+
+test "alternatives have the left keys and then the right, even from one domain" {
+  expect_keys<Either<Class, Day>>([
+    :left(:adult),
+    :left(:child),
+    :right(:mon),
+    :right(:tue),
+    :right(:wed),
+  ])
+  expect_keys<Either<Bool, Bool>>([:left(false), :left(true), :right(false), :right(true)])
+}
+
+type Maybe<K> = K?
+
+test "an optional key adds none, once for each level" {
+  expect_keys<Class?>([none, some(:adult), some(:child)])
+  expect_keys<Maybe<Bool?>>([none, some(none), some(some(false)), some(some(true))])
+}
+
+test "a domain with no keys composes like any other" {
+  expect_keys<(Day, Below<0>)>([])
+  expect_keys<(Below<0>, Day)>([])
+  expect_keys<Either<Below<0>, Bool>>([:right(false), :right(true)])
+  expect_keys<Below<0>?>([none])
+}
+
+test "any key of a nested domain comes back from its position" (key: Nested) {
+  keys = all_keys<Nested>()
+  expect keys.size == 30 and Set.of(keys).size == 30
+  expect keys[key.position()] == key
+}
+
+test "a huge domain needs no memory, and its last key has the last position" {
+  last = (Below<200_000_000>(199_999_999), Below<300_000_000>(299_999_999))
+  expect last.position() == 59_999_999_999_999_999
+}
+
+test "a label spells out each part of a key" {
+  first: Nested = (:left(:tue), none)
+  second: Nested = (:right(some(:child)), some((:adult, true)))
+  expect first.label() == "(left(tue), none)"
+  expect second.label() == "(right(some(child)), some((adult, true)))"
 }

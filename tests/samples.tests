@@ -1,4 +1,9 @@
 // The domains that the tests share.
 
+import totalmap { Either }
+
 pub type Day = mon | tue | wed
 pub type Class = adult | child
+
+// Uses every way to compose a domain, each inside another. It has (3 + 3) * (1 + 2 * 2) keys.
+pub type Nested = (Either<Day, Class?>, (Class, Bool)?)
