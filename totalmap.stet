@@ -3,4 +3,4 @@
 
 pub module
 
-part domains, composed
+part domains, composed, listed

@@ -1,9 +1,18 @@
 // The domains that the tests share.
 
-import totalmap { Either }
+import totalmap { Either, KeyList, Listed }
 
 pub type Day = mon | tue | wed
 pub type Class = adult | child
 
 // Uses every way to compose a domain, each inside another. It has (3 + 3) * (1 + 2 * 2) keys.
 pub type Nested = (Either<Day, Class?>, (Class, Bool)?)
+
+pub type Regions {}
+
+pub Regions is KeyList {
+  Item = Text
+  items = ["north", "south", "east"]
+}
+
+pub type Region = Listed<Regions>
