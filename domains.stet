@@ -23,6 +23,14 @@ pub trait Finite: Plain + Key reads, builds {
   label(self) -> Text uses nothing
 }
 
+// No two keys share a position.
+pub proof fn position_identifies<K: Finite>(key: K) {
+  claim identical(K.key_at(key.position()), key)
+  claim every other: K {
+    if other.position() == key.position() { identical(other, key) }
+  }
+}
+
 // Returns all of a domain's keys, in order of position.
 pub fn all_keys<K: Finite>() -> List<K> {
   claim result.size == K.key_count
