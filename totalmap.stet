@@ -3,4 +3,4 @@
 
 pub module
 
-part domains, composed, listed, maps
+part domains, composed, listed, maps, axes
