@@ -3,4 +3,4 @@
 
 pub module
 
-part domains, composed, listed, maps, axes
+part domains, composed, listed, maps, axes, sets
