@@ -3,4 +3,4 @@
 
 pub module
 
-part domains, composed, listed, maps, axes, sets
+part domains, composed, listed, maps, axes, sets, builders
