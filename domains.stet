@@ -25,9 +25,10 @@ pub trait Finite: Plain + Key reads, builds {
 
 // No two keys share a position.
 pub proof fn position_identifies<K: Finite>(key: K) {
-  claim identical(K.key_at(key.position()), key)
-  claim every other: K {
-    if other.position() == key.position() { identical(other, key) }
+  claim if key.position() returns position {
+    identical(K.key_at(position), key) and every other: K {
+      if other.position() == position { identical(other, key) }
+    }
   }
 }
 

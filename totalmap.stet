@@ -3,4 +3,4 @@
 
 pub module
 
-part domains, composed, listed, maps, axes, sets, builders
+part domains, composed, listed, maps, axes, sets, builders, slices

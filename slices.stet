@@ -1,0 +1,100 @@
+// Assigning a whole slice of a builder's keys at once. Each key is treated as `Builder.set` would
+// treat it, in order of position, so a conflict at one key doesn't keep the rest from being set.
+
+part of totalmap
+
+// Gives one value to every key in a set.
+pub fn Builder.set_slice(edit self, keys: KeySet<K>, value: V, source: Str) {
+  claim every key: K {
+    if keys.has(key) { @has_taken(old self, key, value, source) } else { @has_left(old self, key) }
+  }
+
+  shared_source = Frozen.of(Text(source))
+  for key in keys.keys() { @assign(key, value, shared_source) }
+}
+
+// Assigns every key that has this first part. It's the opposite of `fix_first`.
+pub fn set_row<A: Finite, B: Finite, V: Owned + Copy + Equal>(
+  edit builder: Builder<(A, B), V>,
+  first: A,
+  row: TotalMap<B, V>,
+  source: Str,
+) {
+  claim every key: (A, B) {
+    if identical(key.0, first) {
+      builder.has_taken(old builder, key, row.get(key.1), source)
+    } else {
+      builder.has_left(old builder, key)
+    }
+  }
+
+  shared_source = Frozen.of(Text(source))
+  for position, value in row.values {
+    invariant every key: (A, B) {
+      if identical(key.0, first) and key.1.position() < position {
+        builder.has_taken(old builder, key, row.get(key.1), source)
+      } else {
+        builder.has_left(old builder, key)
+      }
+    }
+
+    builder.assign((first, B.key_at(position)), value, shared_source)
+  }
+}
+
+// Assigns every key that has this second part. It's the opposite of `fix_second`.
+pub fn set_column<A: Finite, B: Finite, V: Owned + Copy + Equal>(
+  edit builder: Builder<(A, B), V>,
+  second: B,
+  column: TotalMap<A, V>,
+  source: Str,
+) {
+  claim every key: (A, B) {
+    if identical(key.1, second) {
+      builder.has_taken(old builder, key, column.get(key.0), source)
+    } else {
+      builder.has_left(old builder, key)
+    }
+  }
+
+  shared_source = Frozen.of(Text(source))
+  for position, value in column.values {
+    invariant every key: (A, B) {
+      if identical(key.1, second) and key.0.position() < position {
+        builder.has_taken(old builder, key, column.get(key.0), source)
+      } else {
+        builder.has_left(old builder, key)
+      }
+    }
+
+    builder.assign((A.key_at(position), second), value, shared_source)
+  }
+}
+
+// Returns the block of pairs that have one of these first parts and one of these second parts.
+pub fn product<A: Finite, B: Finite>(firsts: KeySet<A>, seconds: KeySet<B>) -> KeySet<(A, B)> {
+  claim every key: (A, B) {
+    result.has(key) == (firsts.has(key.0) and seconds.has(key.1))
+  }
+
+  var pairs = KeySet<(A, B)>.empty()
+  first_keys = firsts.keys()
+  second_keys = seconds.keys()
+  for row, first in first_keys {
+    invariant every key: (A, B) {
+      pairs.has(key) == (first_keys[..row].has(key.0) and seconds.has(key.1))
+    }
+
+    for column, second in second_keys {
+      invariant every key: (A, B) {
+        pairs.has(key)
+          == ((first_keys[..row].has(key.0) and seconds.has(key.1))
+            or (key.0 == first and second_keys[..column].has(key.1)))
+      }
+
+      pairs.add((first, second))
+    }
+  }
+
+  pairs
+}
