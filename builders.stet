@@ -15,6 +15,21 @@ pub data Conflict<K: Finite, V: Owned> { key: K, earlier: Assignment<V>, later: 
 // the order that they arose.
 pub data Unfinished<K: Finite, V: Owned> { missing: List<K>, conflicts: List<Conflict<K, V>> }
 
+// The values are left out, so that a builder's failure can be printed whatever it holds.
+Conflict<K, V> is Shown {
+  fn text(self) -> Text {
+    "{@key.label()} has different values from {@earlier.source} and from {@later.source}"
+  }
+}
+
+// One line for each problem.
+Unfinished<K, V> is Shown {
+  fn text(self) -> Text {
+    gaps = @missing.map(key => "{key.label()} has no value")
+    (gaps + @conflicts.map(conflict => "{conflict}")).join("\n")
+  }
+}
+
 // Like an Assignment, but all the keys of a slice share one copy of the source.
 type Slot<V: Owned> { value: V, source: Frozen<Text> }
 

@@ -54,3 +54,15 @@ test "none is a value like any other, and not a gap" {
 test "a domain with no keys is covered from the start" {
   expect Builder<Below<0>, Int>.new().finish().values().is_empty()
 }
+
+test "a report prints a line for each gap and each conflict" {
+  var builder = Builder<Day?, Int?>.new()
+  builder.set(some(:mon), 1, "a.csv:1")
+  builder.set(some(:wed), 1, "a.csv:2")
+  builder.set(some(:mon), none, "b.csv:7")
+  expect builder.finish() fails report and "{report}" == """
+    none has no value
+    some(tue) has no value
+    some(mon) has different values from a.csv:1 and from b.csv:7
+    """
+}
