@@ -66,3 +66,11 @@ test "a report prints a line for each gap and each conflict" {
     some(mon) has different values from a.csv:1 and from b.csv:7
     """
 }
+
+test "NaN can be assigned, but never agrees with a second source" {
+  var builder = Builder<Below<1>, F64>.new()
+  builder.set(0, 0.0 / 0.0, "a")
+  expect builder.finish().get(0).is_nan()
+  builder.set(0, 0.0 / 0.0, "b")
+  expect builder.conflicts.size == 1
+}

@@ -79,3 +79,24 @@ test "a label spells out each part of a key" {
   expect first.label() == "(left(tue), none)"
   expect second.label() == "(right(some(child)), some((adult, true)))"
 }
+
+// A user can make any plain type a domain, by writing its line.
+data Shift { day: Day, is_night: Bool }
+
+Shift is Finite {
+  key_count = 6
+  fn position(self) -> Size { (@day, @is_night).position() }
+
+  fn key_at(position: Size) -> Shift {
+    Shift { day: Day.all[position / 2], is_night: position % 2 == 1 }
+  }
+
+  fn label(self) -> Text { "{@day} {if @is_night { "night" } else { "day" }}" }
+}
+
+test "a domain that's written by hand composes like the others" {
+  keys = all_keys<Shift?>()
+  expect keys.size == 7
+  for position, key in keys { expect key.position() == position }
+  expect keys[4].label() == "some(tue night)"
+}

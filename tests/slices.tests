@@ -1,5 +1,5 @@
 import totalmap {
-  Assignment, Builder, Conflict, KeySet, TotalMap, Unfinished, product, set_column, set_row,
+  Assignment, Below, Builder, Conflict, KeySet, TotalMap, Unfinished, product, set_column, set_row,
 }
 import ./samples { Class, Day }
 
@@ -96,4 +96,12 @@ test "a builder agrees with a plain record of who assigned what" (steps: List<St
       expect builder.finish() fails report and report == Unfinished { missing, conflicts }
     }
   }
+}
+
+test "one gap among sixty thousand keys is found" {
+  var builder = Builder<(Below<300>, Below<200>), Int>.new()
+  builder.set_slice(KeySet<(Below<300>, Below<200>)>.of([(299, 64)]).complement(), 1, "bulk")
+  expect builder.finish() fails report and "{report}" == "(299, 64) has no value"
+  builder.set((299, 64), 2, "patch")
+  expect builder.finish().values().sum() == 60_001
 }
