@@ -20,3 +20,14 @@
 6. Every key is in a set or in its complement, and never in both.
 7. Fixing a part of the key, swapping the parts or folding an axis never loses a value that it
    should use, or moves one to the wrong key.
+
+## Other rules
+- Values are compared by `==`, so a NaN conflicts with any other assignment to its key, even a NaN.
+- A source that gives one key two values conflicts with itself.
+- A conflict can't be withdrawn. To try an assignment out, make it on a copy of the builder.
+- A conflict at one key of a slice doesn't keep the slice's other keys from being set.
+- `finish` leaves the builder as it was, so gaps can be filled after it fails.
+- A printed report has a line for every missing key and then for every conflict, however many there
+  are. It names keys and sources, but not values.
+- A domain may have no keys. Its builder finishes at once, and folding it away leaves `start`.
+- A domain with more keys than a `Size` can count stops the build.

@@ -1,3 +1,129 @@
 # totalmap
-A Stet package of array-backed maps and bit sets over finite key domains, in which every key has a
-value and lookups cannot miss.
+A Stet package for tables that must have an entry for every case, such as a rate for each weekday
+and customer class. A map is one array and a set is one bit for each key. The domain is the key's
+type, so a lookup can't miss, and maps or sets over different domains can't be mixed up.
+
+Add it with `stet add DIR me/totalmap`, where DIR is this folder.
+
+```stet
+import me/totalmap { Builder, TotalMap, fix_first, fold_first, set_column, set_row }
+
+type Day = weekday | weekend
+type Class = adult | child
+
+fn main() {
+  var builder = Builder<(Day, Class), Int>.new()
+  set_column(edit builder, :child, TotalMap.filled(0), "children go free")
+  builder.set((:weekday, :adult), 400, "base rate")
+  builder.set((:weekend, :adult), 700, "weekend rate")
+  rates = builder.finish()  // This fails if a key is missing, or if two sources disagree.
+
+  Console.print("{rates.get((:weekend, :adult))}")  // 700
+  Console.print("{fix_first(rates, :weekday)}")  // {adult: 400, child: 0}
+  totals = fold_first(rates, 0, (take sum, _, rate) => sum + rate)
+  Console.print("{totals}")  // {adult: 1100, child: 0}
+
+  set_row(edit builder, :weekend, TotalMap.filled(700), "flat fee")
+  _ = builder.finish() catch problems { Console.print("{problems}") }
+  // (weekend, child) has different values from children go free and from flat fee
+}
+```
+demo/main.stet is a longer example.
+
+## Domains
+A domain is a type that meets the trait `Finite`. These do, nested to any depth:
+
+| Type | Its keys, in order |
+|-|-|
+| `type Day = mon \| tue`, or any variant whose cases hold nothing | The cases, as written |
+| `Listed<L>` | The values in a list, as below |
+| `Bool`, `Below<24>` | False and true; the numbers from 0 to 23 |
+| `(A, B)` | Pairs, row by row. For three parts, write `(A, (B, C))` |
+| `Either<A, B>` | Each `:left(a)`, and then each `:right(b)` |
+| `K?` | `none`, and then each `some(key)` |
+
+`all_keys<K>()` lists the keys, and `K.key_count`, `Finite.position(key)` and `K.key_at(position)`
+relate them to the array. To make another plain type a domain, write its line for `Finite`. Your
+program's proofs then have to show that it's one to one.
+
+For keys that are texts or numbers, list them. A value from outside is checked once, as it becomes a
+key, and a value that's listed twice stops the build.
+
+```stet
+import me/totalmap { KeyList, Listed, TotalMap }
+
+type Regions {}
+
+Regions is KeyList {
+  Item = Text
+  items = ["north", "south", "east"]
+}
+
+type Region = Listed<Regions>
+
+fn main() {
+  var visits = TotalMap<Region, Int>.filled(0)
+  for name in ["south", "west", "south"] {
+    if Region.of(name) is some(region) { visits.get(region) += 1 }
+  }
+
+  Console.print("{visits}")  // {north: 0, south: 2, east: 0}
+}
+```
+
+## Calls
+| `TotalMap<K, V>` | |
+|-|-|
+| `filled(value)`, `filled_by(key => …)` | Make a map |
+| `get(key)`, `put(key, value)` | Read a value or change it in place; replace it |
+| `values()`, `each(visit)`, `map(convert)` | Go through it in order of position |
+| `fix_first(map, a)`, `fix_second(map, b)` | Take a row or a column of a map over pairs |
+| `swap_parts(map)` | Turn `(A, B)` keys into `(B, A)` |
+| `fold_first(map, start, combine)`, `fold_second(…)` | Fold that part away |
+
+For any other reshaping, use `filled_by` with a closure that looks up the old map.
+
+| `Builder<K, V>` | |
+|-|-|
+| `new()`, `set(key, value, source)` | Start; assign one key. A source is any text, such as `"rates.csv:12"` |
+| `set_slice(keys, value, source)` | Give one value to a `KeySet`. Pass `missing()` to fill the gaps |
+| `set_row(edit builder, a, row, source)`, `set_column(…)` | Assign a row or a column from a map |
+| `missing()`, `conflicts`, `assignment(key)` | See how far it has got |
+| `finish()` | Return the map, or fail with `Unfinished { missing, conflicts }` |
+
+Sources may overlap where their values are equal. Where they differ, the `Conflict` has the key, and
+the value and source of both its first assignment and the later one.
+
+| `KeySet<K>` | |
+|-|-|
+| `empty()`, `full()`, `of(keys)`, `matching(test)`, `product(firsts, seconds)` | Make a set |
+| `has(key)`, `add(key)`, `remove(key)` | Test or change one key |
+| `keys()`, `count()`, `is_empty()`, `has_all(other)` | Read it |
+| `complement()`, `union(other)`, `intersection(other)`, `difference(other)` | Make another |
+
+Maps and sets have `==`, and can be printed.
+
+## What's proved
+The proofs are about calls that return, and closures that have no effects.
+- Keys and positions correspond one to one in pairs, alternatives and optional keys, for any parts
+  in which they do. So they do in `Bool` and `Listed`. For plain variants and `Below`, that's proved
+  for sample types.
+- `filled`, `filled_by`, `map` and `put` give each key the value that's meant for it, and `put`
+  leaves the other keys alone. For one domain that uses every kind of key, a lookup can't panic.
+- Fixing a part or swapping the parts keeps each value with its key.
+- A builder finishes exactly when no key is missing and it has no conflict, and then each key has
+  the value that it was first given. Otherwise it reports exactly the missing keys, once each, and
+  all its conflicts.
+- An entry, a slice, a row or a column assigns its own keys and no others. Wherever its value
+  differs from the key's first one, a conflict names both sources. No conflict is dropped, and none
+  has two equal values.
+- Every key is in a set or its complement, and never both. The calls that make, change or list a
+  set give exactly the right keys.
+
+Only tested: the folds, `each`, `values`, edits made through `get`, a set's `count` and `has_all`,
+`==`, printing, turning a value into a `Listed` key and back, the order of a domain's keys, and that
+a builder records each conflict just once, in order, with no extras. Maps, sets and builders are
+also compared with plain models on generated steps.
+
+Checked at run time: that a position given to `key_at`, or a number given to `Below<n>(…)`, is in
+range. For a number from outside, use `Below<n>.of(number)`.
