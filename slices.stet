@@ -81,10 +81,6 @@ pub fn product<A: Finite, B: Finite>(firsts: KeySet<A>, seconds: KeySet<B>) -> K
   first_keys = firsts.keys()
   second_keys = seconds.keys()
   for row, first in first_keys {
-    invariant every key: (A, B) {
-      pairs.has(key) == (first_keys[..row].has(key.0) and seconds.has(key.1))
-    }
-
     for column, second in second_keys {
       invariant every key: (A, B) {
         pairs.has(key)
