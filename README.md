@@ -42,7 +42,7 @@ A domain is a type that meets the trait `Finite`. These do, nested to any depth:
 | `Either<A, B>` | Each `:left(a)`, and then each `:right(b)` |
 | `K?` | `none`, and then each `some(key)` |
 
-`all_keys<K>()` lists the keys, and `K.key_count`, `Finite.position(key)` and `K.key_at(position)`
+`all_keys<K>()` lists the keys, and `key_count<K>()`, `position_of(key)` and `key_at<K>(position)`
 relate them to the array. To make another plain type a domain, write its line for `Finite`. Your
 program's proofs then have to show that it's one to one.
 
@@ -125,5 +125,5 @@ Only tested: the folds, `each`, `values`, edits made through `get`, a set's `cou
 a builder records each conflict just once, in order, with no extras. Maps, sets and builders are
 also compared with plain models on generated steps.
 
-Checked at run time: that a position given to `key_at`, or a number given to `Below<n>(…)`, is in
-range. For a number from outside, use `Below<n>.of(number)`.
+Checked at run time: that a number given to `Below<n>(…)`, or to the trait's own `K.key_at`, is in
+range. For a number from outside, use `Below<n>.of` or `key_at<K>`, which return none if it isn't.

@@ -32,6 +32,19 @@ pub proof fn position_identifies<K: Finite>(key: K) {
   }
 }
 
+// These three reach the members of any domain. A dot doesn't find them on a plain variant.
+pub fn key_count<K: Finite>() -> Size { K.key_count }
+
+pub fn position_of<K: Finite>(key: K) -> Size { key.position() }
+
+// Returns none if the position is outside the domain.
+pub fn key_at<K: Finite>(position: Int) -> K? {
+  claim (result is not none) == (0 <= position < K.key_count)
+  claim if result is some(key) { key.position() == position }
+
+  if 0 <= position < K.key_count { some(K.key_at(position)) } else { none }
+}
+
 // Returns all of a domain's keys, in order of position.
 pub fn all_keys<K: Finite>() -> List<K> {
   claim result.size == K.key_count

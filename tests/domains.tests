@@ -1,4 +1,4 @@
-import totalmap { Below, Either, Finite, all_keys }
+import totalmap { Below, Either, Finite, all_keys, key_at, key_count, position_of }
 import ./samples { Class, Day, Nested }
 
 // Checks a domain against its keys, which each test writes out by hand.
@@ -12,6 +12,13 @@ test "a variant's keys are its cases, in the order that they're written" {
   expect_keys<Day>([:mon, :tue, :wed])
   expect_keys<Class>([:adult, :child])
   expect Finite.label(Day.tue) == "tue"
+}
+
+test "a position from outside gives a key only if it's in range" {
+  expect key_count<Day>() == 3 and position_of(Day.wed) == 2
+  expect key_at<Day>(2) == Day.wed
+  expect key_at<Day>(each(-1, 3, Int.max_value())) is none
+  expect key_at<Day?>(0) is some(key) and key is none
 }
 
 test "false comes before true" {
