@@ -34,6 +34,8 @@ Unfinished<K, V> is Shown {
 type Slot<V: Owned> { value: V, source: Frozen<Text> }
 
 fn Slot.assignment<V: Owned + Copy>(self) -> Assignment<V> {
+  claim identical(result.value, @value) and result.source == @source.value
+
   Assignment { value: @value, source: @source.value }
 }
 
