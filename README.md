@@ -115,14 +115,16 @@ The proofs are about calls that return, and closures that have no effects.
   the value that it was first given. Otherwise it reports exactly the missing keys, once each, and
   all its conflicts.
 - An entry, a slice, a row or a column assigns its own keys and no others. Wherever its value
-  differs from the key's first one, a conflict names both sources. No conflict is dropped, and none
-  has two equal values.
+  differs from the key's first one, a conflict names both sources. Each call keeps the earlier
+  conflicts, and adds just those, once each and in order of position.
+- Once a builder has a conflict, no assignment lets it finish, or takes that conflict out of its
+  report. Entries that cover the domain and agree are never refused.
 - Every key is in a set or its complement, and never both. The calls that make, change or list a
   set give exactly the right keys.
 
 Only tested: the folds, `each`, `values`, edits made through `get`, a set's `count` and `has_all`,
-`==`, printing, turning a value into a `Listed` key and back, the order of a domain's keys, and that
-a builder records each conflict just once, in order, with no extras. Maps, sets and builders are
+`==`, printing, turning a value into a `Listed` key and back, and the order of a domain's keys.
+Maps, sets and builders are
 also compared with plain models on generated steps.
 
 Checked at run time: that a number given to `Below<n>(…)`, or to the trait's own `K.key_at`, is in

@@ -49,7 +49,8 @@ pub type Builder<K: Finite, V: Owned + Copy + Equal> {
       and identical(slot.assignment(), conflict.earlier)
       and conflict.earlier.value != conflict.later.value
   }
-  // No conflict is ever forgotten.
+  // No method forgets a conflict. `set_row` and `set_column` aren't methods, so they claim that for
+  // themselves.
   claim every method {
     @conflicts.size >= old @conflicts.size
       and identical(@conflicts[..old @conflicts.size], old @conflicts)
@@ -69,6 +70,7 @@ pub fn Builder.assignment(self, key: K) -> Assignment<V>? { (try @slots.get(key)
 pub fn Builder.set(edit self, key: K, value: V, source: Str) {
   claim @has_taken(old self, key, value, source)
   claim every other: K { identical(other, key) or @has_left(old self, other) }
+  claim identical(@conflicts, old @conflicts + (old self).clash(key, Assignment { value, source }))
 
   @assign(key, value, Frozen.of(Text(source)))
 }
@@ -76,6 +78,10 @@ pub fn Builder.set(edit self, key: K, value: V, source: Str) {
 fn Builder.assign(edit self, key: K, value: V, source: Frozen<Text>) {
   claim @has_taken(old self, key, value, source.value)
   claim every other: K { identical(other, key) or @has_left(old self, other) }
+  claim identical(
+    @conflicts,
+    old @conflicts + (old self).clash(key, Assignment { value, source: source.value }),
+  )
 
   match @slots.get(key) {
     none => @slots.put(key, Slot { value, source })
@@ -131,4 +137,12 @@ pub spec fn Builder.has_taken(self, before: Builder<K, V>, key: K, value: V, sou
 // The key has the same assignment as before, or still has none.
 pub spec fn Builder.has_left(self, before: Builder<K, V>, key: K) -> Bool {
   identical(@assignment(key), before.assignment(key))
+}
+
+// The conflict that a later assignment would raise, as a list of one or none.
+pub spec fn Builder.clash(self, key: K, later: Assignment<V>) -> [Conflict<K, V>] {
+  // It always returns, but the prover can't see that an overflowing key count stops the build.
+  if not (@assignment(key) returns _) { return [] }
+  earlier = @assignment(key) else return []
+  if earlier.value == later.value { [] } else { [Conflict { key, earlier, later }] }
 }

@@ -53,6 +53,14 @@ pub fn all_keys<K: Finite>() -> List<K> {
   List.filled_by(K.key_count, position => K.key_at(position))
 }
 
+// The same list for claims to use, since a proof can't take it that `all_keys` has enough memory.
+pub spec fn key_order<K: Finite>() -> [K] {
+  claim result.size == K.key_count
+  claim every position in 0..K.key_count { identical(result[position], K.key_at(position)) }
+
+  range_list(0, K.key_count).map(position => K.key_at(position))
+}
+
 // A variant whose cases hold nothing is a list of keys already, and can't omit or repeat one.
 every variant of Nothing is Finite {
   key_count = Self.facts.size

@@ -39,6 +39,48 @@ pub fn cross<A: Finite, B: Finite>(
   builder.finish()
 }
 
+// A conflict is never lost: whatever is assigned after it, the builder fails and reports it.
+pub fn carry_on<A: Finite, B: Finite>(
+  edit builder: Builder<(A, B), Int>,
+  key: (A, B),
+  keys: KeySet<(A, B)>,
+  row: TotalMap<B, Int>,
+  column: TotalMap<A, Int>,
+  value: Int,
+) -> TotalMap<(A, B), Int> {
+  claim if not (old builder.conflicts).is_empty() { fails }
+  claim if fails report { (old builder.conflicts).is_prefix_of(report.conflicts) }
+
+  builder.set(key, value, "entry")
+  builder.set_slice(keys, value, "slice")
+  set_row(edit builder, key.0, row, "row")
+  set_column(edit builder, key.1, column, "column")
+  builder.finish()
+}
+
+// A table that's complete and consistent is never refused, even if every key is given twice.
+pub fn restate<K: Finite>(table: TotalMap<K, Int>) -> TotalMap<K, Int> {
+  claim succeeds and every key: K { result.get(key) == table.get(key) }
+
+  var builder = Builder<K, Int>.new()
+  for position in 0..K.key_count {
+    invariant builder.conflicts.is_empty()
+    invariant every key: K {
+      if key.position() < position {
+        builder.assignment(key) is some(given) and given.value == table.get(key)
+      } else {
+        builder.assignment(key) is none
+      }
+    }
+
+    key = K.key_at(position)
+    builder.set(key, table.get(key), "one")
+    builder.set(key, table.get(key), "other")
+  }
+
+  builder.finish()
+}
+
 // A set and its complement cover a builder between them, and leave no key missing.
 pub fn cover<K: Finite>(edit builder: Builder<K, Int>, keys: KeySet<K>) -> Bool {
   claim result

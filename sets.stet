@@ -85,7 +85,9 @@ pub fn KeySet.keys(self) -> List<K> {
     @has(key) == any listed in result { identical(listed, key) }
   }
 
-  claim every i in 1..result.size { result[i - 1].position() < result[i].position() }
+  claim every j in 0..result.size {
+    every i in 0..j { result[i].position() < result[j].position() }
+  }
 
   @bits.list().map(position => K.key_at(position))
 }

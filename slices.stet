@@ -9,8 +9,26 @@ pub fn Builder.set_slice(edit self, keys: KeySet<K>, value: V, source: Str) {
     if keys.has(key) { @has_taken(old self, key, value, source) } else { @has_left(old self, key) }
   }
 
+  claim identical(@conflicts, old @conflicts + slice_clashes(old self, keys.keys(), value, source))
+
   shared_source = Frozen.of(Text(source))
-  for key in keys.keys() { @assign(key, value, shared_source) }
+  listed = keys.keys()
+  for done, key in listed {
+    invariant every other: K {
+      if keys.has(other) and (done == listed.size or other.position() < listed[done].position()) {
+        @has_taken(old self, other, value, source)
+      } else {
+        @has_left(old self, other)
+      }
+    }
+
+    invariant identical(
+      @conflicts,
+      old @conflicts + slice_clashes(old self, listed[..done], value, source),
+    )
+
+    @assign(key, value, shared_source)
+  }
 }
 
 // Assigns every key that has this first part. It's the opposite of `fix_first`.
@@ -28,8 +46,18 @@ pub fn set_row<A: Finite, B: Finite, V: Owned + Copy + Equal>(
     }
   }
 
+  claim identical(
+    builder.conflicts,
+    old builder.conflicts + row_clashes(old builder, first, key_order<B>(), row, source),
+  )
+
   shared_source = Frozen.of(Text(source))
   for position, value in row.values {
+    invariant identical(
+      builder.conflicts,
+      old builder.conflicts
+        + row_clashes(old builder, first, key_order<B>()[..position], row, source),
+    )
     invariant every key: (A, B) {
       if identical(key.0, first) and key.1.position() < position {
         builder.has_taken(old builder, key, row.get(key.1), source)
@@ -57,8 +85,18 @@ pub fn set_column<A: Finite, B: Finite, V: Owned + Copy + Equal>(
     }
   }
 
+  claim identical(
+    builder.conflicts,
+    old builder.conflicts + column_clashes(old builder, second, key_order<A>(), column, source),
+  )
+
   shared_source = Frozen.of(Text(source))
   for position, value in column.values {
+    invariant identical(
+      builder.conflicts,
+      old builder.conflicts
+        + column_clashes(old builder, second, key_order<A>()[..position], column, source),
+    )
     invariant every key: (A, B) {
       if identical(key.1, second) and key.0.position() < position {
         builder.has_taken(old builder, key, column.get(key.0), source)
@@ -93,4 +131,42 @@ pub fn product<A: Finite, B: Finite>(firsts: KeySet<A>, seconds: KeySet<B>) -> K
   }
 
   pairs
+}
+
+// These three list the conflicts that assigning some keys would raise, in the order of those keys.
+// The claims above say that a call keeps the conflicts that it found, and adds just these.
+
+pub spec fn slice_clashes<K: Finite, V: Owned + Copy + Equal>(
+  builder: Builder<K, V>,
+  keys: [K],
+  value: V,
+  source: Str,
+) -> [Conflict<K, V>] {
+  keys.flat_map(key => builder.clash(key, Assignment { value, source }))
+}
+
+pub spec fn row_clashes<A: Finite, B: Finite, V: Owned + Copy + Equal>(
+  builder: Builder<(A, B), V>,
+  first: A,
+  seconds: [B],
+  row: TotalMap<B, V>,
+  source: Str,
+) -> [Conflict<(A, B), V>] {
+  seconds.flat_map(second => builder.clash((first, second), Assignment {
+    value: row.get(second),
+    source,
+  }))
+}
+
+pub spec fn column_clashes<A: Finite, B: Finite, V: Owned + Copy + Equal>(
+  builder: Builder<(A, B), V>,
+  second: B,
+  firsts: [A],
+  column: TotalMap<A, V>,
+  source: Str,
+) -> [Conflict<(A, B), V>] {
+  firsts.flat_map(first => builder.clash((first, second), Assignment {
+    value: column.get(first),
+    source,
+  }))
 }
