@@ -111,6 +111,8 @@ The proofs are about calls that return, and closures that have no effects.
 - `filled`, `filled_by`, `map` and `put` give each key the value that's meant for it, and `put`
   leaves the other keys alone. For one domain that uses every kind of key, a lookup can't panic.
 - Fixing a part or swapping the parts keeps each value with its key.
+- A fold that succeeds has combined `start` with every key of the axis and its value, once each and
+  in order, however long the axis is.
 - A builder finishes exactly when no key is missing and it has no conflict, and then each key has
   the value that it was first given. Otherwise it reports exactly the missing keys, once each, and
   all its conflicts.
@@ -122,7 +124,7 @@ The proofs are about calls that return, and closures that have no effects.
 - Every key is in a set or its complement, and never both. The calls that make, change or list a
   set give exactly the right keys.
 
-Only tested: the folds, `each`, `values`, edits made through `get`, a set's `count` and `has_all`,
+Only tested: when a fold fails, `each`, `values`, edits made through `get`, a set's `count` and `has_all`,
 `==`, printing, turning a value into a `Listed` key and back, and the order of a domain's keys.
 Maps, sets and builders are
 also compared with plain models on generated steps.

@@ -18,7 +18,9 @@ pub fn TotalMap.filled<K: Finite, V: Owned + Copy>(value: V) -> TotalMap<K, V> {
 pub fn TotalMap.filled_by<K: Finite, V: Owned, E>(value_for: fn(K) -> V fails E) -> TotalMap<K, V>
     fails E {
   claim if succeeds {
-    every key: K { identical(result.get(key), value_for(key)) }
+    every key: K {
+      value_for(key) returns _ and identical(result.get(key), value_for(key))
+    }
   }
 
   var values = List<V>()
@@ -26,7 +28,9 @@ pub fn TotalMap.filled_by<K: Finite, V: Owned, E>(value_for: fn(K) -> V fails E)
   for position in 0..K.key_count {
     invariant values.size == position
     invariant every key: K {
-      if key.position() < position { identical(values[key.position()], value_for(key)) }
+      if key.position() < position {
+        value_for(key) returns _ and identical(values[key.position()], value_for(key))
+      }
     }
 
     values.push(value_for(K.key_at(position)))

@@ -1,7 +1,8 @@
 // Laws about several calls, worded as the harm that must never happen. This file is only here for
 // its proofs, and the package's users can't import it.
 import ./totalmap {
-  Below, Builder, Either, Finite, KeyList, KeySet, Listed, TotalMap, set_column, set_row,
+  Below, Builder, Either, Finite, KeyList, KeySet, Listed, TotalMap, column_total, fix_second,
+  fold_first, set_column, set_row,
 }
 
 // Two sources that disagree never yield a map, whatever the builder held before.
@@ -88,6 +89,34 @@ pub fn cover<K: Finite>(edit builder: Builder<K, Int>, keys: KeySet<K>) -> Bool 
   builder.set_slice(keys, 1, "inside")
   builder.set_slice(keys.complement(), 0, "outside")
   builder.missing().is_empty()
+}
+
+// Adding an axis up loses no amount and counts none twice, however long the axis is.
+pub fn add_up<A: Finite, B: Finite>(map: TotalMap<(A, B), Int>, second: B) -> Int {
+  claim if fix_second(map, second) returns column { result == column.values().sum() }
+
+  proof if fix_second(map, second) returns column { total_is_sum(map, second, column, A.key_count) }
+  fold_first(map, 0, add).get(second)
+}
+
+fn add<K: Finite>(take sum: Int, _key: K, amount: Int) -> Int { sum + amount }
+
+proof fn total_is_sum<A: Finite, B: Finite>(
+  map: TotalMap<(A, B), Int>,
+  second: B,
+  column: TotalMap<A, Int>,
+  count: Int,
+) {
+  require 0 <= count <= A.key_count
+  require every first: A {
+    if map.get((first, second)) returns amount { column.get(first) == amount }
+  }
+
+  claim if column_total(map, second, count, 0, add) is some(total) {
+    total == column.values()[..count].sum()
+  }
+
+  if count > 0 { total_is_sum(map, second, column, count - 1) }
 }
 
 pub type Day = mon | tue | wed | thu | fri | sat | sun

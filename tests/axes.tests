@@ -48,6 +48,32 @@ test "folds agree with adding up a list of entries" (entries: List<(Nested, Day,
   })
 }
 
+// Its positions don't fit in 16 bits.
+type Long = Below<70_001>
+
+// Counts the keys, and fails at one that's out of turn, or that comes with another key's value.
+fn count_in_turn(seen: Int, key: Long, value: Int) -> Int {
+  if Int(key) != seen or value % 100_000 != seen { fail OutOfTurn { seen } }
+  seen + 1
+}
+
+data OutOfTurn { seen: Int }
+
+test "a long axis is folded to its end, and keeps its values when it's fixed or swapped" {
+  tall = TotalMap<(Long, Bool), Int>.filled_by(((key, flag)) => Int(key) + Int(flag) * 100_000)
+  wide = swap_parts(tall)
+  expect fold_first(tall, 0, (take seen, key, value) => count_in_turn(seen, key, value)).values()
+    == [70_001, 70_001]
+  expect fold_second(wide, 0, (take seen, key, value) => count_in_turn(seen, key, value)).values()
+    == [70_001, 70_001]
+
+  second_half = List.filled_by(70_001, position => 100_000 + position)
+  expect fix_second(tall, true).values() == second_half
+  expect fix_first(wide, true).values() == second_half
+  expect fold_second(tall, 0, (take sum, _, value) => sum + value).get(70_000) == 240_000
+  expect fold_first(wide, 0, (take sum, _, value) => sum + value).get(70_000) == 240_000
+}
+
 test "folding away an axis with no keys leaves the start" {
   empty = TotalMap<(Below<0>, Day), Int>.filled(1)
   expect fold_first(empty, 9, (take sum, _, n) => sum + n).values() == [9, 9, 9]
@@ -64,4 +90,26 @@ test "a fold passes on its closure's failure" {
     0,
     (take sum, _, n) => sum.checked_add(n) else fail TooLarge {},
   ) fails TooLarge {}
+}
+
+data Stopped {}
+
+test "a fold calls its closure no more once it has failed" {
+  var seen = List<Text>()
+  expect fold_first(names(), 0, (take count, day, name) => {
+    seen.push(name)
+    if day == :tue { fail Stopped {} }
+    count + 1
+  }) fails Stopped {}
+
+  expect seen == ["mon-adult", "tue-adult"]
+
+  seen.clear()
+  expect fold_second(names(), 0, (take count, _, name) => {
+    seen.push(name)
+    if name == "tue-adult" { fail Stopped {} }
+    count + 1
+  }) fails Stopped {}
+
+  expect seen == ["mon-adult", "mon-child", "tue-adult"]
 }
