@@ -108,6 +108,8 @@ The proofs are about calls that return, and closures that have no effects.
 - Keys and positions correspond one to one in pairs, alternatives and optional keys, for any parts
   in which they do. So they do in `Bool` and `Listed`. For plain variants and `Below`, that's proved
   for sample types.
+- A list with a repeated value can't be a domain, and no other list is refused. `of` finds a key
+  exactly when the value is listed, and `item` gives that value back.
 - `filled`, `filled_by`, `map` and `put` give each key the value that's meant for it, and `put`
   leaves the other keys alone. For one domain that uses every kind of key, a lookup can't panic.
 - Fixing a part or swapping the parts keeps each value with its key.
@@ -125,7 +127,7 @@ The proofs are about calls that return, and closures that have no effects.
   set give exactly the right keys.
 
 Only tested: when a fold fails, `each`, `values`, edits made through `get`, a set's `count` and `has_all`,
-`==`, printing, turning a value into a `Listed` key and back, and the order of a domain's keys.
+`==`, printing, and the order of a domain's keys.
 Maps, sets and builders are
 also compared with plain models on generated steps.
 

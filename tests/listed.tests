@@ -24,3 +24,20 @@ test "listed keys compose, and are named by their values" {
   expect key.position() == 3
   expect key.label() == "(south, true)"
 }
+
+type Multiples<n> {}
+
+Multiples<n> is KeyList {
+  Item = Int
+  items = List.filled_by(300, index => (299 - index) * n)
+}
+
+test "a long list with a type parameter is a domain too" {
+  keys = all_keys<Listed<Multiples<7>>>()
+  expect keys.size == 300
+  for position, key in keys {
+    expect key.item() == 2093 - 7 * position and Listed<Multiples<7>>.of(key.item()) == key
+  }
+
+  expect Listed<Multiples<7>>.of(each(-7, 1, 2100)) is none
+}
