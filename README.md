@@ -104,7 +104,9 @@ the value and source of both its first assignment and the later one.
 Maps and sets have `==`, and can be printed.
 
 ## What's proved
-The proofs are about calls that return, and closures that have no effects.
+The proofs are about calls that return, and closures that have no effects. Unless a line says
+otherwise, they hold for any domain that's one to one, which `stet prove --list-claims` calls "a
+sample type". The values in them are Ints, and for the builder, floats too.
 - Keys and positions correspond one to one in pairs, alternatives and optional keys, for any parts
   in which they do. So they do in `Bool` and `Listed`. For plain variants and `Below`, that's proved
   for sample types.

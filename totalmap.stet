@@ -3,4 +3,4 @@
 
 pub module
 
-part domains, composed, listed, maps, axes, sets, builders, slices
+part domains, composed, listed, maps, axes, sets, builders, slices, any_domain

@@ -67,6 +67,13 @@ test "a report prints a line for each gap and each conflict" {
     """
 }
 
+test "a value that's equal to the first one doesn't replace it" {
+  var builder = Builder<Below<1>, F64>.new()
+  builder.set(0, 0.0, "a")
+  builder.set(0, -0.0, "b")
+  expect builder.finish().get(0).bits() == 0
+}
+
 test "NaN can be assigned, but never agrees with a second source" {
   var builder = Builder<Below<1>, F64>.new()
   builder.set(0, 0.0 / 0.0, "a")

@@ -1,0 +1,50 @@
+// This file is only here for the prover, and nothing calls it.
+//
+// A generic function is proved just for the types that its callers give it, so a use in the demo or
+// in proved.stet would narrow its proof to those. This caller has the proof cover any domain, which
+// `stet prove --list-claims` calls "a sample type". Add each new call of the package here, and give
+// this function no claim, which would undo that.
+
+part of totalmap
+
+internal fn call_everything<A: Finite, B: Finite, L: KeyList, V: Owned + Copy + Equal, E>(
+  key: (A, B),
+  item: L.Item,
+  value: V,
+  value_for: pure fn(A) -> V fails E,
+  is_member: pure fn(A) -> Bool,
+  convert: pure fn(A, V) -> V fails E,
+  combine: pure fn(take V, A, V) -> V fails E,
+) fails E {
+  (first, second) = key
+  _ = (all_keys<A>(), key_at<A>(0), Listed<L>.of(item).map(listed => listed.item()))
+
+  var column = TotalMap<A, V>.filled_by(value_for).map(convert)
+  column.put(first, value)
+  map = TotalMap<(A, B), V>.filled(value)
+  _ = (fix_first(map, first), fix_second(map, second))
+  _ = (fold_first(map, value, combine), fold_second(swap_parts(map), value, combine))
+
+  var set = KeySet<A>.matching(is_member), other = KeySet<A>.of([first])
+  set.add(first)
+  other.remove(first)
+  _ = (set.union(other), set.intersection(other), set.difference(other), set.complement())
+  _ = (set.keys(), set.is_empty())
+  _ = product(KeySet<A>.empty(), KeySet<B>.full())
+
+  // The prover takes V to be Int. Floats can be equal without being the same, as 0.0 and -0.0 are,
+  // or the same without being equal, as NaNs are, so the builder is proved for those too.
+  call_builder(key, value)
+  call_builder(key, 0.0)
+}
+
+fn call_builder<A: Finite, B: Finite, V: Owned + Copy + Equal>(key: (A, B), value: V) {
+  var builder = Builder<A, V>.new()
+  builder.set(key.0, value, "")
+  builder.set_slice(builder.missing(), value, "")
+  _ = builder.finish() catch _ {}
+
+  var grid = Builder<(A, B), V>.new()
+  set_row(edit grid, key.0, TotalMap.filled(value), "")
+  set_column(edit grid, key.1, TotalMap.filled(value), "")
+}
