@@ -113,7 +113,7 @@ sample type". The values in them are Ints, and for the builder, floats too.
 - A list with a repeated value can't be a domain, and no other list is refused. `of` finds a key
   exactly when the value is listed, and `item` gives that value back.
 - `filled`, `filled_by`, `map` and `put` give each key the value that's meant for it, and `put`
-  leaves the other keys alone. For one domain that uses every kind of key, a lookup can't panic.
+  or a write through `get` leaves the other keys alone. `values` has each at its key's position. For one domain that uses every kind of key, a lookup can't panic, and nor can `finish`.
 - Fixing a part or swapping the parts keeps each value with its key.
 - A fold that succeeds has combined `start` with every key of the axis and its value, once each and
   in order, however long the axis is.
@@ -126,9 +126,9 @@ sample type". The values in them are Ints, and for the builder, floats too.
 - Once a builder has a conflict, no assignment lets it finish, or takes that conflict out of its
   report. Entries that cover the domain and agree are never refused.
 - Every key is in a set or its complement, and never both. The calls that make, change or list a
-  set give exactly the right keys.
+  set give exactly the right keys, and `is_empty` and `has_all` answer rightly.
 
-Only tested: when a fold fails, `each`, `values`, edits made through `get`, a set's `count` and `has_all`,
+Only tested: when a fold fails, `each`, a set's `count`,
 `==`, printing, and the order of a domain's keys.
 Maps, sets and builders are
 also compared with plain models on generated steps.

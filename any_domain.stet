@@ -22,14 +22,14 @@ internal fn call_everything<A: Finite, B: Finite, L: KeyList, V: Owned + Copy + 
   var column = TotalMap<A, V>.filled_by(value_for).map(convert)
   column.put(first, value)
   map = TotalMap<(A, B), V>.filled(value)
-  _ = (fix_first(map, first), fix_second(map, second))
+  _ = (fix_first(map, first), fix_second(map, second), column.values().size)
   _ = (fold_first(map, value, combine), fold_second(swap_parts(map), value, combine))
 
   var set = KeySet<A>.matching(is_member), other = KeySet<A>.of([first])
   set.add(first)
   other.remove(first)
   _ = (set.union(other), set.intersection(other), set.difference(other), set.complement())
-  _ = (set.keys(), set.is_empty())
+  _ = (set.keys(), set.is_empty(), set.has_all(other))
   _ = product(KeySet<A>.empty(), KeySet<B>.full())
 
   // The prover takes V to be Int. Floats can be equal without being the same, as 0.0 and -0.0 are,

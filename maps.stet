@@ -54,7 +54,12 @@ pub fn TotalMap.put(edit self, key: K, take value: V) -> ignorable V {
 }
 
 // Borrows the array, in which each value is at its key's position.
-pub fn TotalMap.values(self) -> [V] { @values }
+pub fn TotalMap.values(self) -> [V] {
+  claim result.size == K.key_count
+  claim every key: K { identical(result[key.position()], @get(key)) }
+
+  @values
+}
 
 // Calls `visit` with each key and its value, in order, and stops if it fails.
 pub fn TotalMap.each<K: Finite, V: Owned, E>(self, visit: fn(K, V) fails E) fails E {

@@ -2,7 +2,7 @@
 // its proofs, and the package's users can't import it.
 import ./totalmap {
   Below, Builder, Either, Finite, KeyList, KeySet, Listed, TotalMap, column_total, fix_second,
-  fold_first, set_column, set_row,
+  fold_first, position_identifies, set_column, set_row,
 }
 
 // Two sources that disagree never yield a map, whatever the builder held before.
@@ -127,12 +127,30 @@ pub Regions is KeyList {
   items = ["north", "south", "east"]
 }
 
-// A domain that uses every kind of key, and every way to compose them.
-pub type Mixed = (Either<Day, Listed<Regions>?>, (Below<24>, Bool)?)
+// A domain that uses every kind of key, and every way to compose them. The prover only tries
+// `Below` at the sizes that are used, so this one is too large for 32 bits.
+pub type Mixed = (Either<Day, Listed<Regions>?>, (Below<5_000_000_000>, Bool)?)
 
 // A lookup can't panic either.
 pub fn look_up(map: TotalMap<Mixed, Int>, key: Mixed) -> Int {
   claim never panics
 
   map.get(key)
+}
+
+// A write through `get` reaches its own key and no other.
+pub fn write_in_place<K: Finite>(edit map: TotalMap<K, Int>, key: K, value: Int) {
+  claim every other: K {
+    map.get(other) == if identical(other, key) { value } else { (old map).get(other) }
+  }
+
+  proof position_identifies(key)
+  map.get(key) = value
+}
+
+// Whatever a builder holds, `finish` gives a map or a report, and never panics.
+pub fn try_finish(builder: Builder<Mixed, Int>) -> TotalMap<Mixed, Int> {
+  claim never panics
+
+  builder.finish()
 }

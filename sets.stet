@@ -136,7 +136,15 @@ pub fn KeySet.difference(self, other: KeySet<K>) -> KeySet<K> {
 }
 
 // Returns true if every key of `other` is in this set.
-pub fn KeySet.has_all(self, other: KeySet<K>) -> Bool { @bits.has_all(other.bits) }
+pub fn KeySet.has_all(self, other: KeySet<K>) -> Bool {
+  claim result == every key: K { @has(key) or not other.has(key) }
+
+  prove every position in 0..K.key_count {
+    other.bits.has(position) == other.has(K.key_at(position))
+  }
+
+  @bits.has_all(other.bits)
+}
 
 KeySet<K> is Shown {
   fn text(self) -> Text { "\{{@keys().map(key => key.label()).join(", ")}}" }
