@@ -104,34 +104,44 @@ the value and source of both its first assignment and the later one.
 Maps and sets have `==`, and can be printed.
 
 ## What's proved
-The proofs are about calls that return, and closures that have no effects. Unless a line says
-otherwise, they hold for any domain that's one to one, which `stet prove --list-claims` calls "a
-sample type". The values in them are Ints, and for the builder, floats too.
+### Domains
 - Keys and positions correspond one to one in pairs, alternatives and optional keys, for any parts
-  in which they do. So they do in `Bool` and `Listed`. For plain variants and `Below`, that's proved
-  for sample types.
-- A list with a repeated value can't be a domain, and no other list is refused. `of` finds a key
-  exactly when the value is listed, and `item` gives that value back.
-- `filled`, `filled_by`, `map` and `put` give each key the value that's meant for it, and `put`
-  or a write through `get` leaves the other keys alone. `values` has each at its key's position. For one domain that uses every kind of key, a lookup can't panic, and nor can `finish`.
+  in which they do. So they do in `Bool`, and in `Listed` for any list. For plain variants and
+  `Below`, that's proved only for a few of each, up to seven cases and five billion numbers.
+- The check on a list fails exactly when a value is repeated, and no list can be a domain without
+  passing it. `of` finds a key exactly when the value is listed, and `item` gives that value back.
+
+### Maps, builders and sets
+These hold for any domain that's one to one, whatever its size.
+- `filled`, `filled_by`, `map` and `put` give each key the value that's meant for it. `put`, or a
+  write through `get`, leaves the other keys alone. `values` has each value at its key's position.
 - Fixing a part or swapping the parts keeps each value with its key.
-- A fold that succeeds has combined `start` with every key of the axis and its value, once each and
-  in order, however long the axis is.
+- A fold that succeeds gives what comes of combining `start` with every key of the axis and its
+  value, once each and in order.
 - A builder finishes exactly when no key is missing and it has no conflict, and then each key has
   the value that it was first given. Otherwise it reports exactly the missing keys, once each, and
   all its conflicts.
-- An entry, a slice, a row or a column assigns its own keys and no others. Wherever its value
-  differs from the key's first one, a conflict names both sources. Each call keeps the earlier
-  conflicts, and adds just those, once each and in order of position.
-- Once a builder has a conflict, no assignment lets it finish, or takes that conflict out of its
-  report. Entries that cover the domain and agree are never refused.
+- An entry, a slice, a row or a column assigns its own keys and no others. It keeps all the earlier
+  conflicts. It adds one, with both sources, for each key whose first value differs from the new
+  one, in order of position, and adds no others.
 - Every key is in a set or its complement, and never both. The calls that make, change or list a
-  set give exactly the right keys, and `is_empty` and `has_all` answer rightly.
+  set give exactly the right keys, and `is_empty` and `has_all` give the right answer.
 
-Only tested: when a fold fails, `each`, a set's `count`,
-`==`, printing, and the order of a domain's keys.
-Maps, sets and builders are
-also compared with plain models on generated steps.
+### Where the proofs stop
+- They're about calls that return, and closures that have no effects. That a lookup and `finish`
+  can't panic is proved for just one domain, which uses every kind of key.
+- The values in them are Ints, and for the builder, floats too. Other types run the same code.
+- They take the claims of Stet's own `bitset` and std as given.
+- `stet prove --list-claims` says "at a sample type" of a proof for any domain: that type is one of
+  which only `Finite`'s claims are known. any_domain.stet is what asks for those proofs.
+
+### What isn't proved
+Only tested: that a closure's first failure ends the call and is passed on, `each`, a set's `count`,
+`==`, printing, and the order of a domain's keys. Maps, sets and builders are also compared with
+plain models on generated steps, and run on 70,001 keys.
 
 Checked at run time: that a number given to `Below<n>(…)`, or to the trait's own `K.key_at`, is in
 range. For a number from outside, use `Below<n>.of` or `key_at<K>`, which return none if it isn't.
+
+Left to the compiler, with no test here: that the build stops when a list fails its check, or when a
+domain has more keys than a `Size` can count.

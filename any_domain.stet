@@ -1,9 +1,9 @@
-// This file is only here for the prover, and nothing calls it.
+// This file is only here for the prover, and nothing in it ever runs.
 //
 // A generic function is proved just for the types that its callers give it, so a use in the demo or
-// in proved.stet would narrow its proof to those. This caller has the proof cover any domain, which
-// `stet prove --list-claims` calls "a sample type". Add each new call of the package here, and give
-// this function no claim, which would undo that.
+// in proved.stet would narrow its proof to those. These callers make it cover any domain, which
+// `stet prove --list-claims` calls "a sample type". When a function gets a claim, call it here.
+// Give these two no claims of their own, which would undo that.
 
 part of totalmap
 

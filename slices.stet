@@ -22,6 +22,7 @@ pub fn Builder.set_slice(edit self, keys: KeySet<K>, value: V, source: Str) {
       }
     }
 
+    // A key comes up only once, so it clashes with what it had before the call, if with anything.
     invariant identical(
       @conflicts,
       old @conflicts + slice_clashes(old self, listed[..done], value, source),
