@@ -42,6 +42,9 @@ test "a closure's first failure is passed on" {
 
   map = TotalMap<Day, Int>.filled(1)
   expect map.each((day, _) => if day != :mon { fail Closed { day } }) fails Closed { day: :tue }
+  expect map.map((day, n) => if day == :mon { n } else { fail Closed { day } }) fails Closed {
+    day: :tue,
+  }
 }
 
 test "maps compare and print by their values" {
