@@ -28,6 +28,7 @@
 - A conflict at one key of a slice doesn't keep the slice's other keys from being set.
 - `finish` leaves the builder as it was, so gaps can be filled after it fails.
 - A printed report has a line for every missing key and then for every conflict, however many there
-  are. It names keys and sources, but not values.
+  are. It names keys and sources, but not values. A line break in one of those, or another character
+  that's unsafe to print, is written as its bytes, such as `\x0a`. Backslashes are left as they are.
 - A domain may have no keys. Its builder finishes at once, and folding it away leaves `start`.
 - A domain with more keys than a `Size` can count stops the build.

@@ -18,16 +18,31 @@ pub data Unfinished<K: Finite, V: Owned> { missing: List<K>, conflicts: List<Con
 // The values are left out, so that a builder's failure can be printed whatever it holds.
 Conflict<K, V> is Shown {
   fn text(self) -> Text {
-    "{@key.label()} has different values from {@earlier.source} and from {@later.source}"
+    sources = "from {@earlier.source} and from {@later.source}"
+    on_one_line("{@key.label()} has different values {sources}")
   }
 }
 
 // One line for each problem.
 Unfinished<K, V> is Shown {
   fn text(self) -> Text {
-    gaps = @missing.map(key => "{key.label()} has no value")
+    gaps = @missing.map(key => on_one_line("{key.label()} has no value"))
     (gaps + @conflicts.map(conflict => "{conflict}")).join("\n")
   }
+}
+
+// A key or a source may be any text, so this escapes what could end a line or overwrite it.
+fn on_one_line(text: Str) -> Text {
+  var line = ""
+  for char in text.chars {
+    if char.is_unsafe_to_print() {
+      for byte in "{char}".bytes { line.add("\\x{byte.hex(2)}") }
+    } else {
+      line.push_char(char)
+    }
+  }
+
+  line
 }
 
 // Like an Assignment, but all the keys of a slice share one copy of the source.
