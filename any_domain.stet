@@ -17,7 +17,8 @@ internal fn call_everything<A: Finite, B: Finite, L: KeyList, V: Owned + Copy + 
   combine: pure fn(take V, A, V) -> V fails E,
 ) fails E {
   (first, second) = key
-  _ = (all_keys<A>(), key_at<A>(0), Listed<L>.of(item).map(listed => listed.item()))
+  _ = (all_keys<A>(), key_at<A>(0), position_of(first))
+  _ = Listed<L>.of(item).map(listed => listed.item())
 
   var column = TotalMap<A, V>.filled_by(value_for).map(convert)
   column.put(first, value)

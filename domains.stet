@@ -35,7 +35,11 @@ pub proof fn position_identifies<K: Finite>(key: K) {
 // These three reach the members of any domain. A dot doesn't find them on a plain variant.
 pub fn key_count<K: Finite>() -> Size { K.key_count }
 
-pub fn position_of<K: Finite>(key: K) -> Size { key.position() }
+pub fn position_of<K: Finite>(key: K) -> Size {
+  claim result < K.key_count and identical(K.key_at(result), key)
+
+  key.position()
+}
 
 // Returns none if the position is outside the domain.
 pub fn key_at<K: Finite>(position: Int) -> K? {
