@@ -5,6 +5,33 @@ import ./totalmap {
   fold_first, position_identifies, set_column, set_row,
 }
 
+// Keys never change places, so a saved position or array keeps its meaning, and a fold its order.
+// `position` always returns, but the prover can't see that an overflowing count stops the build.
+pub proof fn pairs_go_row_by_row<A: Finite, B: Finite>(one: (A, B), other: (A, B)) {
+  claim if one.position() returns i and other.position() returns j {
+    (i < j) == ((one.0.position(), one.1.position()) < (other.0.position(), other.1.position()))
+  }
+}
+
+pub proof fn lefts_come_first<A: Finite, B: Finite>(one: Either<A, B>, other: Either<A, B>) {
+  claim if one.position() returns i and other.position() returns j {
+    match (one, other) {
+      (:left(a), :left(b)) => (i < j) == (a.position() < b.position())
+      (:right(a), :right(b)) => (i < j) == (a.position() < b.position())
+      else => (i < j) == (one is :left(_))
+    }
+  }
+}
+
+pub proof fn none_comes_first<K: Finite>(one: K?, other: K?) {
+  claim if Finite.position(one) returns i and Finite.position(other) returns j {
+    match (one, other) {
+      (some(a), some(b)) => (i < j) == (a.position() < b.position())
+      else => (i < j) == (other is not none)
+    }
+  }
+}
+
 // Two sources that disagree never yield a map, whatever the builder held before.
 pub fn disagree<K: Finite>(
   edit builder: Builder<K, Int>,
