@@ -30,7 +30,7 @@ internal fn call_everything<A: Finite, B: Finite, L: KeyList, V: Owned + Copy + 
   set.add(first)
   other.remove(first)
   _ = (set.union(other), set.intersection(other), set.difference(other), set.complement())
-  _ = (set.keys(), set.is_empty(), set.has_all(other))
+  _ = (set.keys(), set.is_empty(), set.has_all(other), set == other)
   _ = product(KeySet<A>.empty(), KeySet<B>.full())
 
   // The prover takes V to be Int. Floats can be equal without being the same, as 0.0 and -0.0 are,

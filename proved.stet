@@ -175,6 +175,18 @@ pub fn write_in_place<K: Finite>(edit map: TotalMap<K, Int>, key: K, value: Int)
   map.get(key) = value
 }
 
+// Two maps are equal exactly when no key tells them apart.
+pub fn compare<K: Finite>(one: TotalMap<K, Int>, other: TotalMap<K, Int>) -> Bool {
+  claim result == every key: K { one.get(key) == other.get(key) }
+
+  prove every position in 0..K.key_count {
+    key = K.key_at(position)
+    one.values()[position] == one.get(key) and other.values()[position] == other.get(key)
+  }
+
+  one == other
+}
+
 // Whatever a builder holds, `finish` gives a map or a report, and never panics.
 pub fn try_finish(builder: Builder<Mixed, Int>) -> TotalMap<Mixed, Int> {
   claim never panics

@@ -12,7 +12,11 @@ pub type KeySet<K: Finite> { bits: BitSet }
 
 // Two sets are equal if they have the same keys.
 KeySet<K> is Equal {
-  fn equals(self, other: Self) -> Bool { @bits.key() == other.bits.key() }
+  fn equals(self, other: Self) -> Bool {
+    claim result == every key: K { @has(key) == other.has(key) }
+
+    @has_all(other) and other.has_all(self)
+  }
 }
 
 pub fn KeySet.empty() -> KeySet<K> {

@@ -69,5 +69,6 @@ test "sets compare and print by their keys, however they got them" {
   expect set != KeySet<Wide>.of([(0, :tue)])
   set.remove((44, :wed))
   expect set == KeySet<Wide>.of([(0, :tue)])
+  expect set != KeySet<Wide>.of([(0, :mon)])
   expect "{KeySet<Class>.empty()}" == `{}`
 }
