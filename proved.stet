@@ -1,8 +1,9 @@
 // Laws about several calls, worded as the harm that must never happen. This file is only here for
 // its proofs, and the package's users can't import it.
 import ./totalmap {
-  Below, Builder, Either, Finite, KeyList, KeySet, Listed, TotalMap, column_total, fix_second,
-  fold_first, position_identifies, set_column, set_row,
+  Below, Builder, Either, Finite, KeyList, KeySet, Listed, TotalMap, all_keys, column_total,
+  fix_first, fix_second, fold_first, fold_second, key_at, key_count, position_identifies,
+  position_of, product, set_column, set_row, swap_parts,
 }
 
 // Keys never change places, so a saved position or array keeps its meaning, and a fold its order.
@@ -192,4 +193,77 @@ pub fn try_finish(builder: Builder<Mixed, Int>) -> TotalMap<Mixed, Int> {
   claim never panics
 
   builder.finish()
+}
+
+// The other claims are about calls that return, so these show that no domain makes a call panic.
+// Each `require` only says that the domain has a count, without which the build would have stopped.
+pub fn try_keys<K: Finite>(key: K, position: Int) {
+  claim never panics
+
+  _ = (all_keys<K>(), key_count<K>(), position_of(key), key_at<K>(position))
+}
+
+pub fn try_either<A: Finite, B: Finite>(key: Either<A, B>, position: Int) {
+  require key_count<Either<A, B>>() >= 0
+  claim never panics
+
+  _ = (position_of(key), key_at<Either<A, B>>(position))
+}
+
+pub fn try_optional<K: Finite>(key: K?, position: Int) {
+  require key_count<K?>() >= 0
+  claim never panics
+
+  _ = (position_of(key), key_at<K?>(position))
+}
+
+pub fn try_list<L: KeyList>(item: L.Item, position: Int) {
+  require key_count<Listed<L>>() >= 0
+  claim never panics
+
+  _ = (Listed<L>.of(item).map(key => (key.item(), position_of(key))), key_at<Listed<L>>(position))
+}
+
+pub fn try_map<K: Finite>(edit map: TotalMap<K, Int>, key: K, value: Int) {
+  claim never panics
+
+  map.put(key, value)
+  map.each((_, _) => {})
+  _ = (map.get(key), map.values().size, map.map((_, amount) => amount))
+  _ = TotalMap<K, Int>.filled(value) == TotalMap<K, Int>.filled_by(_ => value)
+}
+
+pub fn try_set<K: Finite>(edit set: KeySet<K>, other: KeySet<K>, keys: [K], key: K) {
+  claim never panics
+
+  _ = (KeySet<K>.full(), KeySet<K>.of(keys), KeySet<K>.matching(member => set.has(member)))
+  _ = (set.union(other), set.intersection(other), set.difference(other), set.complement())
+  _ = (set.keys(), set.count(), set.is_empty(), set.has_all(other), set == other)
+  if keys.is_empty() { set.add(key) } else { set.remove(key) }
+}
+
+pub fn try_builder<K: Finite>(edit builder: Builder<K, Int>, keys: KeySet<K>, key: K, value: Int) {
+  claim never panics
+
+  _ = Builder<K, Int>.new()
+  _ = builder.finish() catch _ {}
+  builder.set_slice(keys, value, "slice")
+  builder.set(key, value, "entry")
+}
+
+pub fn try_pairs<A: Finite, B: Finite>(
+  edit builder: Builder<(A, B), Int>,
+  map: TotalMap<(A, B), Int>,
+  firsts: KeySet<A>,
+  seconds: KeySet<B>,
+  key: (A, B),
+) {
+  require key_count<(A, B)>() >= 0
+  claim never panics
+
+  _ = (swap_parts(map), product(firsts, seconds))
+  _ = fold_first(map, 0, (take most, _, amount) => max(most, amount))
+  _ = fold_second(map, 0, (take most, _, amount) => max(most, amount))
+  set_row(edit builder, key.0, fix_first(map, key.0), "row")
+  set_column(edit builder, key.1, fix_second(map, key.1), "column")
 }
