@@ -176,6 +176,25 @@ pub fn write_in_place<K: Finite>(edit map: TotalMap<K, Int>, key: K, value: Int)
   map.get(key) = value
 }
 
+// `each` skips no key and repeats none, and gives each its own value.
+pub fn visit_all<K: Finite>(map: TotalMap<K, Int>) -> List<(K, Int)> {
+  claim result.size == K.key_count
+  claim every key: K { identical(result[key.position()], (key, map.get(key))) }
+
+  var visited = List<(K, Int)>()
+  map.each((key, value) => {
+    invariant every other: K {
+      if other.position() < visited.size {
+        identical(visited[other.position()], (other, map.get(other)))
+      }
+    }
+
+    visited.push((key, value))
+  })
+
+  visited
+}
+
 // Two maps are equal exactly when no key tells them apart.
 pub fn compare<K: Finite>(one: TotalMap<K, Int>, other: TotalMap<K, Int>) -> Bool {
   claim result == every key: K { one.get(key) == other.get(key) }
