@@ -22,6 +22,7 @@ test "a large map is visited, printed and compared to its last key" {
 test "a large set is counted, printed and compared to its last key" {
   evens = KeySet<Many>.matching(key => Int(key) % 2 == 0)
   expect evens.count() == 35_001 and evens.complement().count() == 35_000
+  expect KeySet<Many>.full().count() == 70_001
   listed = numbers().filter(number => number % 2 == 0).map(number => "{number}")
   expect "{evens}" == "\{{listed.join(", ")}}"
 
