@@ -9,6 +9,11 @@
 - **Is giving a key the same value twice a conflict?** Taken as no, so that a row and a column may
   cross where they agree. A single entry doesn't override a slice, though: if they differ, that's a
   conflict.
+- **Should a listed text be quoted when it's printed?** Taken as no, so that reports read plainly.
+  But then `("a, b", "c")` and `("a", "b, c")` print alike, and an empty text prints as nothing. A
+  report's `missing` and `conflicts` still have the exact keys.
+- **Should a printed report begin with its totals, or its conflicts?** Taken as no. But Stet's log
+  cuts a text off at 1,000 bytes, so there a few dozen gaps hide every conflict.
 
 ## What must always hold
 1. Every key has its own position in the array, and every position has a key, however the domain
@@ -31,4 +36,6 @@
   are. It names keys and sources, but not values. A line break in one of those, or another character
   that's unsafe to print, is written as its bytes, such as `\x0a`. Backslashes are left as they are.
 - A domain may have no keys. Its builder finishes at once, and folding it away leaves `start`.
-- A domain with more keys than a `Size` can count stops the build.
+- A domain with more keys than a `Size` can count stops the build, if the program needs its count
+  or a position in it.
+- The closure of `KeySet.matching` can't fail, unlike those of a map or a fold.

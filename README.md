@@ -94,6 +94,9 @@ For any other reshaping, use `filled_by` with a closure that looks up the old ma
 Sources may overlap where their values are equal. Where they differ, the `Conflict` has the key, and
 the value and source of both its first assignment and the later one.
 
+To see all of a report, catch it and use `Console.print`. `Log.line`, and a failure that leaves
+`main`, cut it off at about 1,000 bytes, and its conflicts come last.
+
 | `KeySet<K>` | |
 |-|-|
 | `empty()`, `full()`, `of(keys)`, `matching(test)`, `product(firsts, seconds)` | Make a set |
@@ -108,6 +111,8 @@ Maps and sets have `==`, and can be printed.
 - Keys and positions correspond one to one in pairs, alternatives and optional keys, for any parts
   in which they do. So they do in `Bool`, and in `Listed` for any list. For plain variants and
   `Below`, that's proved only for a few of each, up to seven cases and five billion numbers.
+- Pairs, alternatives and optional keys are in the order that the table above gives.
+- `all_keys`, `position_of` and `key_at` agree with a domain's positions.
 - The check on a list fails exactly when a value is repeated, and no list can be a domain without
   passing it. `of` finds a key exactly when the value is listed, and `item` gives that value back.
 
@@ -115,6 +120,7 @@ Maps and sets have `==`, and can be printed.
 These hold for any domain that's one to one, whatever its size.
 - `filled`, `filled_by`, `map` and `put` give each key the value that's meant for it. `put`, or a
   write through `get`, leaves the other keys alone. `values` has each value at its key's position.
+- `each` visits every key once, in order, with its own value.
 - Fixing a part or swapping the parts keeps each value with its key.
 - A fold that succeeds gives what comes of combining `start` with every key of the axis and its
   value, once each and in order.
@@ -126,22 +132,25 @@ These hold for any domain that's one to one, whatever its size.
   one, in order of position, and adds no others.
 - Every key is in a set or its complement, and never both. The calls that make, change or list a
   set give exactly the right keys, and `is_empty` and `has_all` give the right answer.
+- Two maps or two sets are equal exactly when no key tells them apart.
+- No call panics, unless its closure or the domain's own members do. Those members don't in pairs,
+  alternatives, optional keys or `Listed`. This leaves out printing, and running out of memory.
 
 ### Where the proofs stop
-- They're about calls that return, and closures that have no effects. That a lookup and `finish`
-  can't panic is proved for just one domain, which uses every kind of key.
+- They're about closures that have no effects. The proof of `each`, and those that a call can't
+  panic, use just one simple closure for each call.
 - The values in them are Ints, and for the builder, floats too. Other types run the same code.
 - They take the claims of Stet's own `bitset` and std as given.
 - `stet prove --list-claims` says "at a sample type" of a proof for any domain: that type is one of
   which only `Finite`'s claims are known. any_domain.stet is what asks for those proofs.
 
 ### What isn't proved
-Only tested: that a closure's first failure ends the call and is passed on, `each`, a set's `count`,
-`==`, printing, and the order of a domain's keys. Maps, sets and builders are also compared with
-plain models on generated steps, and run on 70,001 keys.
+Only tested: that a closure's first failure ends the call and is passed on, a set's `count`,
+printing, and the order of the keys in a plain variant, `Bool` or `Below`. Maps, sets and builders
+are also compared with plain models on generated steps, and run on 70,001 keys.
 
 Checked at run time: that a number given to `Below<n>(…)`, or to the trait's own `K.key_at`, is in
 range. For a number from outside, use `Below<n>.of` or `key_at<K>`, which return none if it isn't.
 
-Left to the compiler, with no test here: that the build stops when a list fails its check, or when a
-domain has more keys than a `Size` can count.
+test/builds.sh tests that the build stops when a list fails its check, or when a domain has more
+keys than a `Size` can count. It also tries a plain variant of 300 cases.
