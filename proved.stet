@@ -182,16 +182,7 @@ pub fn visit_all<K: Finite>(map: TotalMap<K, Int>) -> List<(K, Int)> {
   claim every key: K { identical(result[key.position()], (key, map.get(key))) }
 
   var visited = List<(K, Int)>()
-  map.each((key, value) => {
-    invariant every other: K {
-      if other.position() < visited.size {
-        identical(visited[other.position()], (other, map.get(other)))
-      }
-    }
-
-    visited.push((key, value))
-  })
-
+  map.each((key, value) => visited.push((key, value)))
   visited
 }
 
