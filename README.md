@@ -25,6 +25,7 @@ fn main() {
 
   set_row(edit builder, :weekend, TotalMap.filled(700), "flat fee")
   _ = builder.finish() catch problems { Console.print("{problems}") }
+  // 1 conflict, 0 missing keys
   // (weekend, child) has different values from children go free and from flat fee
 }
 ```
@@ -94,8 +95,9 @@ For any other reshaping, use `filled_by` with a closure that looks up the old ma
 Sources may overlap where their values are equal. Where they differ, the `Conflict` has the key, and
 the value and source of both its first assignment and the later one.
 
-To see all of a report, catch it and use `Console.print`. `Log.line`, and a failure that leaves
-`main`, cut it off at about 1,000 bytes, and its conflicts come last.
+A printed report begins with its totals, such as `1 conflict, 144 missing keys`. Then it has a line
+for each conflict, and one for each missing key. To see all of it, catch it and use `Console.print`.
+`Log.line`, and a failure that leaves `main`, put it on one line and cut it off at about 1,000 bytes.
 
 | `KeySet<K>` | |
 |-|-|

@@ -23,12 +23,20 @@ Conflict<K, V> is Shown {
   }
 }
 
-// One line for each problem.
+// The totals, and then one line for each problem. A long report may be cut off, so the gaps go
+// last.
 Unfinished<K, V> is Shown {
   fn text(self) -> Text {
-    gaps = @missing.map(key => on_one_line("{key.label()} has no value"))
-    (gaps + @conflicts.map(conflict => "{conflict}")).join("\n")
+    var report = "{counted(@conflicts.size, "conflict")}, {counted(@missing.size, "missing key")}"
+    for conflict in @conflicts { report.add("\n{conflict}") }
+    for key in @missing { report.add("\n{on_one_line(key.label())} has no value") }
+    report
   }
+}
+
+// `with_noun` would put commas in a large count.
+fn counted(count: Size, noun: Str) -> Text {
+  if count == 1 { "1 {noun}" } else { "{count} {noun}s" }
 }
 
 // A key or a source may be any text, so this escapes what could end a line or overwrite it.

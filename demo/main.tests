@@ -6,8 +6,9 @@ test "the draft is refused, and the finished list is printed" {
   expect code == 0
   expect stdout.out.utf8_lossy() == """
     The draft is refused:
-    (sat, child) has no value
+    1 conflict, 1 missing key
     (sun, staff) has different values from staff perk and from Sunday rate
+    (sat, child) has no value
 
     An adult on Saturday: 700
     Everyone on Sunday: \{adult: 500, child: 500, staff: 0}

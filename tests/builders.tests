@@ -61,9 +61,10 @@ test "a report prints a line for each gap and each conflict" {
   builder.set(some(:wed), 1, "a.csv:2")
   builder.set(some(:mon), none, "b.csv:7")
   expect builder.finish() fails report and "{report}" == """
+    1 conflict, 2 missing keys
+    some(mon) has different values from a.csv:1 and from b.csv:7
     none has no value
     some(tue) has no value
-    some(mon) has different values from a.csv:1 and from b.csv:7
     """
 }
 

@@ -42,7 +42,8 @@ test "a long report has a line for every gap and every conflict" {
   conflicts = numbers()
     .filter(number => number % 2 == 0)
     .map(number => "{number} has different values from a and from b")
-  expect builder.finish() fails report and "{report}" == (gaps + conflicts).join("\n")
+  expect builder.finish() fails report
+    and "{report}" == "35001 conflicts, 35000 missing keys\n{(conflicts + gaps).join("\n")}"
 }
 
 // The proofs only see variants of up to seven cases.

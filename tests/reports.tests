@@ -1,6 +1,55 @@
-// A printed report, when its keys and sources are odd texts.
+// A printed report: its totals, the order of its lines, and keys and sources that are odd texts.
 
-import totalmap { Below, Builder, Conflict, Finite, KeyList, Listed, Unfinished }
+import totalmap { Below, Builder, Conflict, Finite, KeyList, KeySet, Listed, Unfinished }
+
+fn printed_report<K: Finite>(builder: Builder<K, Int>) -> Text {
+  _ = builder.finish() catch report { return "{report}" }
+  panic("the builder shouldn't have finished")
+}
+
+type Day = mon | tue | wed | thu | fri | sat | sun
+type Class = adult | child | staff
+type Visit = (Day, (Class, Below<24>))
+
+test "the totals and a conflict come before a weekend of gaps" {
+  var builder = Builder<Visit, Int>.new()
+  builder.set_slice(KeySet<Visit>.matching(key => key.0 is not :sat | :sun), 400, "base")
+  builder.set((:mon, (:staff, 9)), 0, "perk")
+  report = printed_report(builder)
+  lines = report.lines()
+  expect lines.size == 146 and lines[145] == "(sun, (staff, 23)) has no value"
+  expect lines[..3] == [
+    "1 conflict, 144 missing keys",
+    "(mon, (staff, 9)) has different values from base and from perk",
+    "(sat, (adult, 0)) has no value",
+  ]
+}
+
+test "both totals always appear, and a key with two conflicts counts twice" {
+  var builder = Builder<Bool, Int>.new()
+  expect printed_report(builder) == """
+    0 conflicts, 2 missing keys
+    false has no value
+    true has no value
+    """
+
+  builder.set(false, 1, "a")
+  builder.set(false, 2, "b")
+  builder.set(false, 3, "c, d")
+  expect printed_report(builder) == """
+    2 conflicts, 1 missing key
+    false has different values from a and from b
+    false has different values from a and from c, d
+    true has no value
+    """
+
+  builder.set(true, 1, "e")
+  expect printed_report(builder) == """
+    2 conflicts, 0 missing keys
+    false has different values from a and from b
+    false has different values from a and from c, d
+    """
+}
 
 type Headings {}
 
@@ -16,8 +65,9 @@ test "a line break in a key or a source doesn't start another line" {
   builder.set(price, 5, `C:\café\rates.csv`)
   expect builder.finish() fails report
     and "{report}".lines() == [
-      `net\x0aprice has no value`,
+      "1 conflict, 1 missing key",
       `price has different values from price,4\x0d\x0a and from C:\café\rates.csv`,
+      `net\x0aprice has no value`,
     ]
 }
 
@@ -47,11 +97,17 @@ test "every problem has one line, whatever its key and sources hold" (
   conflicts: List<Conflict<Glyph, Bool>>,
 ) {
   lines = "{Unfinished { missing, conflicts }}".lines().map(line => Text(line))
-  expect lines.size == missing.size + conflicts.size
-  for index, key in missing { expect_line(lines[index], "{key.label()} has no value") }
+  expect lines.size == 1 + conflicts.size + missing.size
+  conflict_noun = if conflicts.size == 1 { "conflict" } else { "conflicts" }
+  key_noun = if missing.size == 1 { "key" } else { "keys" }
+  expect lines[0] == "{conflicts.size} {conflict_noun}, {missing.size} missing {key_noun}"
   for index, conflict in conflicts {
     sources = "from {conflict.earlier.source} and from {conflict.later.source}"
     expect_line("{conflict}", "{conflict.key.label()} has different values {sources}")
-    expect lines[missing.size + index] == "{conflict}"
+    expect lines[1 + index] == "{conflict}"
+  }
+
+  for index, key in missing {
+    expect_line(lines[1 + conflicts.size + index], "{key.label()} has no value")
   }
 }

@@ -101,7 +101,8 @@ test "a builder agrees with a plain record of who assigned what" (steps: List<St
 test "one gap among sixty thousand keys is found" {
   var builder = Builder<(Below<300>, Below<200>), Int>.new()
   builder.set_slice(KeySet<(Below<300>, Below<200>)>.of([(299, 64)]).complement(), 1, "bulk")
-  expect builder.finish() fails report and "{report}" == "(299, 64) has no value"
+  expect builder.finish() fails report
+    and "{report}" == "0 conflicts, 1 missing key\n(299, 64) has no value"
   builder.set((299, 64), 2, "patch")
   expect builder.finish().values().sum() == 60_001
 }
