@@ -106,7 +106,8 @@ for each conflict, and one for each missing key. To see all of it, catch it and 
 | `keys()`, `count()`, `is_empty()`, `has_all(other)` | Read it |
 | `complement()`, `union(other)`, `intersection(other)`, `difference(other)` | Make another |
 
-Maps and sets have `==`, and can be printed.
+Maps and sets have `==`, and can be printed. Any closure may fail, including the test of `matching`.
+Its first failure ends the call, and is passed on.
 
 ## What's proved
 ### Domains
@@ -134,6 +135,8 @@ These hold for any domain that's one to one, whatever its size.
   one, in order of position, and adds no others.
 - Every key is in a set or its complement, and never both. The calls that make, change or list a
   set give exactly the right keys, and `is_empty` and `has_all` give the right answer.
+- `matching` succeeds only if its test does at every key. If it fails, that's with the test's
+  failure at the first key that has one.
 - Two maps or two sets are equal exactly when no key tells them apart.
 - No call panics, unless its closure or the domain's own members do. Those members don't in pairs,
   alternatives, optional keys or `Listed`. This leaves out printing, and running out of memory.
@@ -147,9 +150,10 @@ These hold for any domain that's one to one, whatever its size.
   which only `Finite`'s claims are known. any_domain.stet is what asks for those proofs.
 
 ### What isn't proved
-Only tested: that a closure's first failure ends the call and is passed on, a set's `count`,
-printing, and the order of the keys in a plain variant, `Bool` or `Below`. Maps, sets and builders
-are also compared with plain models on generated steps, and run on 70,001 keys.
+Only tested: that a map or a fold passes on its closure's first failure, that no closure is called
+after it has failed, that `matching` tries each key just once, a set's `count`, printing, and the
+order of the keys in a plain variant, `Bool` or `Below`. Maps, sets and builders are also compared
+with plain models on generated steps, and run on 70,001 keys.
 
 Checked at run time: that a number given to `Below<n>(…)`, or to the trait's own `K.key_at`, is in
 range. For a number from outside, use `Below<n>.of` or `key_at<K>`, which return none if it isn't.

@@ -12,7 +12,7 @@ internal fn call_everything<A: Finite, B: Finite, L: KeyList, V: Owned + Copy + 
   item: L.Item,
   value: V,
   value_for: pure fn(A) -> V fails E,
-  is_member: pure fn(A) -> Bool,
+  is_member: pure fn(A) -> Bool fails E,
   convert: pure fn(A, V) -> V fails E,
   combine: pure fn(take V, A, V) -> V fails E,
 ) fails E {

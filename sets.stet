@@ -42,14 +42,30 @@ pub fn KeySet.of(keys: [K]) -> KeySet<K> {
   set
 }
 
-// Returns the set of the keys that pass a test.
-pub fn KeySet.matching(is_member: fn(K) -> Bool) -> KeySet<K> {
-  claim every key: K { result.has(key) == is_member(key) }
+// Returns the set of the keys that pass a test. It tries each key once, in order, and stops if the
+// test fails.
+pub fn KeySet.matching<K: Finite, E>(is_member: fn(K) -> Bool fails E) -> KeySet<K> fails E {
+  claim if succeeds {
+    every key: K { is_member(key) returns answer and result.has(key) == answer }
+  }
+
+  // It only fails as the test does, at the first key where that fails.
+  claim if fails failure {
+    any key: K {
+      is_member(key) fails first and identical(failure, first) and every other: K {
+        if other.position() < key.position() { is_member(other) returns _ }
+      }
+    }
+  }
 
   var set = KeySet<K>.empty()
   for position in 0..K.key_count {
     invariant every other: K {
-      set.has(other) == (other.position() < position and is_member(other))
+      if other.position() < position {
+        is_member(other) returns answer and set.has(other) == answer
+      } else {
+        not set.has(other)
+      }
     }
 
     key = K.key_at(position)

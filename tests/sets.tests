@@ -72,3 +72,31 @@ test "sets compare and print by their keys, however they got them" {
   expect set != KeySet<Wide>.of([(0, :mon)])
   expect "{KeySet<Class>.empty()}" == `{}`
 }
+
+data Objection { word: Text }
+
+fn is_small_and_even(number: Int) -> Bool {
+  if number == 3 { fail Objection { word: "three" } }
+  if number == 4 { fail Objection { word: "four" } }
+  number % 2 == 0
+}
+
+test "matching tries each key once, in order" {
+  var tried = List<Int>()
+  evens = KeySet<Below<3>>.matching(key => {
+    tried.push(Int(key))
+    is_small_and_even(Int(key))
+  })
+
+  expect "{evens}" == `{0, 2}` and tried == [0, 1, 2]
+}
+
+test "matching stops at its test's first failure, and passes it on" {
+  var tried = List<Int>()
+  expect KeySet<Below<5>>.matching(key => {
+    tried.push(Int(key))
+    is_small_and_even(Int(key))
+  }) fails Objection { word: "three" }
+
+  expect tried == [0, 1, 2, 3]
+}
