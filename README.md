@@ -109,6 +109,19 @@ for each conflict, and one for each missing key. To see all of it, catch it and 
 Maps and sets have `==`, and can be printed. Any closure may fail, including the test of `matching`.
 Its first failure ends the call, and is passed on.
 
+## Labels
+Reports, conflicts, maps and sets name a key by its `label`, such as `(mon, some("Portland, OR"))`.
+A listed value is in double quotes there if its printed text:
+- is empty, or begins or ends with a space; or
+- holds a comma, a round bracket, a double quote, a backslash or a character that's unsafe to print.
+
+Inside the quotes, the last three are written `\"`, `\\` and as bytes, such as `\x0a`. A listed key
+that's printed by itself gives its plain value.
+
+Two different keys never have the same label, in any domain composed from plain variants, `Bool`,
+`Below`, and listed texts or whole numbers. But if your own `label`, or a listed type's own
+printing, makes two keys look alike, the package doesn't tell them apart.
+
 ## What's proved
 ### Domains
 - Keys and positions correspond one to one in pairs, alternatives and optional keys, for any parts

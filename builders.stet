@@ -39,20 +39,6 @@ fn counted(count: Size, noun: Str) -> Text {
   if count == 1 { "1 {noun}" } else { "{count} {noun}s" }
 }
 
-// A key or a source may be any text, so this escapes what could end a line or overwrite it.
-fn on_one_line(text: Str) -> Text {
-  var line = ""
-  for char in text.chars {
-    if char.is_unsafe_to_print() {
-      for byte in "{char}".bytes { line.add("\\x{byte.hex(2)}") }
-    } else {
-      line.push_char(char)
-    }
-  }
-
-  line
-}
-
 // Like an Assignment, but all the keys of a slice share one copy of the source.
 type Slot<V: Owned> { value: V, source: Frozen<Text> }
 

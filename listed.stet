@@ -54,7 +54,7 @@ pub Listed<L> is Finite {
   }
 
   fn key_at(position: Size) -> Self { Listed { index: position } }
-  fn label(self) -> Text { "{self}" }
+  fn label(self) -> Text { label_for("{self}") }
 }
 
 // If a list can be used as a domain at all, no value is in it twice.

@@ -6,3 +6,22 @@ test "a list with a repeated key is refused" {
     ..,
   }
 }
+
+test label_for {
+  ""              => `""`
+  " "             => `" "`
+  " x"            => `" x"`
+  "x "            => `"x "`
+  "a,b"           => `"a,b"`
+  "(é"            => `"(é"`
+  "a)"            => `"a)"`
+  `a"b`           => `"a\"b"`
+  `a\`            => `"a\\"`
+  "a\tb"          => `"a\x09b"`
+  "\u{7f}"        => `"\x7f"`
+  "\u{85}"        => `"\xc2\x85"`
+  "\u{202e}"      => `"\xe2\x80\xae"`
+  "a  b"          => "a  b"
+  "\u{a0}"        => "\u{a0}"
+  `{a}: [b]; 'c'` => `{a}: [b]; 'c'`
+}

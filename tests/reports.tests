@@ -1,6 +1,7 @@
 // A printed report: its totals, the order of its lines, and keys and sources that are odd texts.
 
 import totalmap { Below, Builder, Conflict, Finite, KeyList, KeySet, Listed, Unfinished }
+import ./samples { Place }
 
 fn printed_report<K: Finite>(builder: Builder<K, Int>) -> Text {
   _ = builder.finish() catch report { return "{report}" }
@@ -51,6 +52,36 @@ test "both totals always appear, and a key with two conflicts counts twice" {
     """
 }
 
+test "two gaps that differ only in where a comma falls can be told apart" {
+  gaps = [("Portland, OR", "east"), ("Portland", "OR, east")]
+  keys = gaps.map(((from, to)) => (place(from), place(to)))
+  var builder = Builder<(Place, Place), Int>.new()
+  builder.set_slice(KeySet.of(keys).complement(), 1, "the rest")
+  expect printed_report(builder) == """
+    0 conflicts, 2 missing keys
+    ("Portland, OR", east) has no value
+    (Portland, "OR, east") has no value
+    """
+}
+
+fn place(name: Str) -> Place { Place.of(name) else panic("the place is listed") }
+
+type Goods {}
+
+Goods is KeyList {
+  Item = Text
+  items = ["net\nprice", `net\x0aprice`, `6" nail`]
+}
+
+test "a line break can be told from a text that spells its escape" {
+  expect printed_report(Builder<Listed<Goods>, Int>.new()).lines() == [
+    "0 conflicts, 3 missing keys",
+    `"net\x0aprice" has no value`,
+    `"net\\x0aprice" has no value`,
+    `"6\" nail" has no value`,
+  ]
+}
+
 type Headings {}
 
 Headings is KeyList {
@@ -67,7 +98,7 @@ test "a line break in a key or a source doesn't start another line" {
     and "{report}".lines() == [
       "1 conflict, 1 missing key",
       `price has different values from price,4\x0d\x0a and from C:\café\rates.csv`,
-      `net\x0aprice has no value`,
+      `"net\x0aprice" has no value`,
     ]
 }
 

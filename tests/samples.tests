@@ -16,3 +16,12 @@ pub Regions is KeyList {
 }
 
 pub type Region = Listed<Regions>
+
+pub type Places {}
+
+pub Places is KeyList {
+  Item = Text
+  items = ["Portland, OR", "Portland", "OR, east", "east"]
+}
+
+pub type Place = Listed<Places>
