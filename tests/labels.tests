@@ -1,7 +1,7 @@
 // When a listed value is quoted, and where its label shows.
 
-import totalmap { Builder, Either, Finite, KeyList, KeySet, Listed, TotalMap, all_keys }
-import ./samples { Place }
+import totalmap { Below, Builder, Either, Finite, KeyList, KeySet, Listed, TotalMap, all_keys }
+import ./samples { Nested, Place }
 
 test "a map and a set quote a place with a comma, and the place itself stays plain" {
   expect "{TotalMap<Place, Int>.filled(0)}"
@@ -72,4 +72,49 @@ test "a label deep in a key is escaped just once, wherever it's shown" {
   line = "{label} has different values from \"a\\b\" and from "
   expect "{builder.conflicts[0]}" == line
   expect builder.finish() fails report and "{report}" == "1 conflict, 0 missing keys\n{line}"
+}
+
+// Every text of up to three pieces, each of which means something in a label. There are 1,111.
+type Lookalikes {}
+
+Lookalikes is KeyList {
+  Item = Text
+  items = spellings(3)
+}
+
+const pieces: List<Text> = ["a", ", ", ")", "\"", "\\", "\n", "x0a", "none", "some(", "left("]
+
+fn spellings(most_pieces: Int) -> List<Text> {
+  var texts: List<Text> = [""]
+  for _ in 0..most_pieces {
+    texts = pieces.flat_map(piece => texts.map(rest => piece + rest))
+    texts.push("")
+  }
+
+  texts
+}
+
+type ShortLookalikes {}
+
+ShortLookalikes is KeyList {
+  Item = Text
+  items = spellings(1)
+}
+
+type Lookalike = Listed<Lookalikes>
+type Piece = Listed<ShortLookalikes>
+type Maybe<K> = K?
+
+fn expect_distinct_labels<K: Finite>() {
+  expect Set.of(all_keys<K>().map(key => key.label())).size == K.key_count
+}
+
+test "no two pairs of texts have the same label" {
+  expect_distinct_labels<(Lookalike, Lookalike)>()
+}
+
+test "no two keys have the same label, however they're composed" {
+  expect_distinct_labels<Maybe<Either<Lookalike?, Lookalike>?>>()
+  expect_distinct_labels<((Piece?, Piece), Either<Piece, (Piece, Piece?)>)>()
+  expect_distinct_labels<(Nested, (Below<12>, (Listed<Offsets>, Below<12>)))>()
 }
