@@ -3,7 +3,9 @@
 import ./totalmap {
   Below, Builder, Either, Finite, KeyList, KeySet, Listed, TotalMap, all_keys, column_total,
   fix_first, fix_second, fold_first, fold_second, key_at, key_count, position_identifies,
-  position_of, product, set_column, set_row, swap_parts,
+  position_of, product, set_column, set_row, swap_parts, has_clear_labels, are_told_apart,
+  bools_have_clear_labels, numbers_are_whole, alternatives_have_clear_labels,
+  pairs_have_clear_labels, optionals_have_clear_labels,
 }
 
 // Keys never change places, so a saved position or array keeps its meaning, and a fold its order.
@@ -158,6 +160,23 @@ pub Regions is KeyList {
 // A domain that uses every kind of key, and every way to compose them. The prover only tries
 // `Below` at the sizes that are used, so this one is too large for 32 bits.
 pub type Mixed = (Either<Day, Listed<Regions>?>, (Below<5_000_000_000>, Bool)?)
+
+// A report never names two keys alike.
+pub proof fn labels_differ(one: Unlisted, other: Unlisted) {
+  claim if one.label() returns a and other.label() returns b { (a == b) == identical(one, other) }
+
+  prove has_clear_labels<Day>()
+
+  bools_have_clear_labels()
+  prove has_clear_labels<Below<5_000_000_000>>() by { numbers_are_whole() }
+  alternatives_have_clear_labels<Day, Bool>()
+  pairs_have_clear_labels<Below<5_000_000_000>, Bool>()
+  optionals_have_clear_labels<(Below<5_000_000_000>, Bool)>()
+  pairs_have_clear_labels<Either<Day, Bool>, (Below<5_000_000_000>, Bool)?>()
+  prove are_told_apart(one, other)
+}
+
+pub type Unlisted = (Either<Day, Bool>, (Below<5_000_000_000>, Bool)?)
 
 // A lookup can't panic either.
 pub fn look_up(map: TotalMap<Mixed, Int>, key: Mixed) -> Int {

@@ -3,4 +3,4 @@
 
 pub module
 
-part domains, composed, listed, labels, maps, axes, sets, builders, slices, any_domain
+part domains, composed, listed, labels, maps, axes, sets, builders, slices, label_laws, any_domain
