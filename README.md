@@ -131,6 +131,11 @@ printing, makes two keys look alike, the package doesn't tell them apart.
 - `all_keys`, `position_of` and `key_at` agree with a domain's positions.
 - The check on a list fails exactly when a value is repeated, and no list can be a domain without
   passing it. `of` finds a key exactly when the value is listed, and `item` gives that value back.
+- A listed value's label shows where it ends and which text it stands for, whatever that text is.
+- No two keys have the same label in `Bool`, in any list whose values print differently, or in pairs,
+  alternatives and optional keys made of such domains, to any depth. That plain variants and `Below`
+  can be among the parts, and that listed texts and Ints print differently, is proved for just one
+  domain of each.
 
 ### Maps, builders and sets
 These hold for any domain that's one to one, whatever its size.
@@ -164,9 +169,11 @@ These hold for any domain that's one to one, whatever its size.
 
 ### What isn't proved
 Only tested: that a map or a fold passes on its closure's first failure, that no closure is called
-after it has failed, that `matching` tries each key just once, a set's `count`, printing, and the
-order of the keys in a plain variant, `Bool` or `Below`. Maps, sets and builders are also compared
-with plain models on generated steps, and run on 70,001 keys.
+after it has failed, that `matching` tries each key just once, a set's `count`, and the order of the
+keys in a plain variant, `Bool` or `Below`. So is the rest of printing: a report's totals and lines,
+how maps and sets show their labels, and exactly which texts are quoted and which characters are
+escaped. Maps, sets and builders are also compared with plain models on generated steps, and run on
+70,001 keys.
 
 Checked at run time: that a number given to `Below<n>(…)`, or to the trait's own `K.key_at`, is in
 range. For a number from outside, use `Below<n>.of` or `key_at<K>`, which return none if it isn't.

@@ -54,6 +54,19 @@ pub proof fn optionals_have_clear_labels<K: Finite>() {
   cases_are_whole<K>("some")
 }
 
+// Different texts always print differently, and so do different whole numbers.
+pub proof fn lists_have_clear_labels<L: KeyList>() {
+  require every one: Listed<L> {
+    every other: Listed<L> {
+      if one.text() returns a and other.text() returns b and a == b { one.item() == other.item() }
+    }
+  }
+
+  claim if key_count<Listed<L>>() returns _ { has_clear_labels<Listed<L>>() }
+
+  no_item_repeats<L>()
+}
+
 pub proof fn bools_have_clear_labels() { claim has_clear_labels<Bool>() }
 
 pub proof fn numbers_are_whole() {

@@ -4,11 +4,25 @@ part of totalmap
 
 // Returns the label of a listed value that prints as this text.
 fn label_for(text: Str) -> Text {
-  if not could_be_misread(text) { return text }
+  // A reader can tell where the label ends, and which text it stands for.
+  claim is_whole(result) and unquoted(result) == text
+
+  if not could_be_misread(text) {
+    proof plain_text_is_whole(text)
+    return text
+  }
+
   var label = "\""
   for char in text.chars {
-    if char is '"' | '\\' { label.push('\\') }
-    add_printable(edit label, char)
+    invariant is_open_label(label, reading(label).value)
+    invariant reading(label).value + _rest == text
+
+    if char is '"' | '\\' {
+      proof escape_reads_back(label, reading(label).value, u8(Int(char)))
+      label.add("\\{char}")
+    } else {
+      add_printable(edit label, char)
+    }
   }
 
   label.push('"')
@@ -16,6 +30,8 @@ fn label_for(text: Str) -> Text {
 }
 
 fn could_be_misread(text: Str) -> Bool {
+  claim result or every byte in text.bytes { byte is not ',' | '(' | ')' | '"' }
+
   text.is_empty()
     or text.starts_with(" ")
     or text.ends_with(" ")
@@ -31,9 +47,27 @@ fn on_one_line(text: Str) -> Text {
 }
 
 fn add_printable(edit text: Text, char: Char) {
+  spec value = reading(old text).value
+  claim if is_open_label(old text, value) and char is not '"' | '\\' {
+    is_open_label(text, value + "{char}")
+  }
+
   if char.is_unsafe_to_print() {
-    for byte in "{char}".bytes { text.add("\\x{byte.hex(2)}") }
+    encoded = "{char}"
+    for done, byte in encoded.bytes {
+      invariant if is_open_label(old text, value) {
+        is_open_label(text, value + encoded.bytes[..done])
+      }
+
+      digits = byte.hex(2)
+      prove digits.size == 2 and hex_byte(digits[0], digits[1]) == byte
+      proof hex_reads_back(text, value + encoded.bytes[..done], digits[0], digits[1])
+      spec before = text.bytes
+      text.add("\\x{digits}")
+      prove text == before + ['\\', 'x', digits[0], digits[1]]
+    }
   } else {
+    proof if char is not '"' | '\\' { plain_bytes_read_back(text, value, "{char}") }
     text.push_char(char)
   }
 }

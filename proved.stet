@@ -4,8 +4,8 @@ import ./totalmap {
   Below, Builder, Either, Finite, KeyList, KeySet, Listed, TotalMap, all_keys, column_total,
   fix_first, fix_second, fold_first, fold_second, key_at, key_count, position_identifies,
   position_of, product, set_column, set_row, swap_parts, has_clear_labels, are_told_apart,
-  bools_have_clear_labels, numbers_are_whole, alternatives_have_clear_labels,
-  pairs_have_clear_labels, optionals_have_clear_labels,
+  bools_have_clear_labels, lists_have_clear_labels, numbers_are_whole,
+  alternatives_have_clear_labels, pairs_have_clear_labels, optionals_have_clear_labels,
 }
 
 // Keys never change places, so a saved position or array keeps its meaning, and a fold its order.
@@ -161,22 +161,37 @@ pub Regions is KeyList {
 // `Below` at the sizes that are used, so this one is too large for 32 bits.
 pub type Mixed = (Either<Day, Listed<Regions>?>, (Below<5_000_000_000>, Bool)?)
 
-// A report never names two keys alike.
-pub proof fn labels_differ(one: Unlisted, other: Unlisted) {
+// No two of its keys are named alike.
+pub proof fn labels_differ(one: Mixed, other: Mixed) {
   claim if one.label() returns a and other.label() returns b { (a == b) == identical(one, other) }
 
   prove has_clear_labels<Day>()
 
-  bools_have_clear_labels()
+  lists_have_clear_labels<Regions>()
+  optionals_have_clear_labels<Listed<Regions>>()
+  alternatives_have_clear_labels<Day, Listed<Regions>?>()
+
   prove has_clear_labels<Below<5_000_000_000>>() by { numbers_are_whole() }
-  alternatives_have_clear_labels<Day, Bool>()
+  bools_have_clear_labels()
   pairs_have_clear_labels<Below<5_000_000_000>, Bool>()
   optionals_have_clear_labels<(Below<5_000_000_000>, Bool)>()
-  pairs_have_clear_labels<Either<Day, Bool>, (Below<5_000_000_000>, Bool)?>()
+
+  pairs_have_clear_labels<Either<Day, Listed<Regions>?>, (Below<5_000_000_000>, Bool)?>()
   prove are_told_apart(one, other)
 }
 
-pub type Unlisted = (Either<Day, Bool>, (Below<5_000_000_000>, Bool)?)
+pub type Offsets {}
+
+pub Offsets is KeyList {
+  Item = Int
+  items = [-5, 5, 10]
+}
+
+pub proof fn listed_numbers_have_clear_labels() {
+  claim has_clear_labels<Listed<Offsets>>()
+
+  lists_have_clear_labels<Offsets>()
+}
 
 // A lookup can't panic either.
 pub fn look_up(map: TotalMap<Mixed, Int>, key: Mixed) -> Int {

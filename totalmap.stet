@@ -3,4 +3,15 @@
 
 pub module
 
-part domains, composed, listed, labels, maps, axes, sets, builders, slices, label_laws, any_domain
+part domains
+part composed
+part listed
+part labels
+part maps
+part axes
+part sets
+part builders
+part slices
+part label_laws
+part label_reading
+part any_domain
