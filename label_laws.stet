@@ -27,13 +27,11 @@ pub proof fn pairs_have_clear_labels<A: Finite, B: Finite>() {
   prove every one: (A, B) {
     every other: (A, B) { are_told_apart(one, other) }
   } by {
-    prove are_told_apart(one.0, other.0) and are_told_apart(one.1, other.1)
     if one.0.label() returns a
         and one.1.label() returns b
         and other.0.label() returns c
         and other.1.label() returns d {
       pair_is_whole(a, b)
-      pair_is_whole(c, d)
       pair_splits_once(a, b, c, d)
     }
   }
@@ -63,8 +61,6 @@ pub proof fn lists_have_clear_labels<L: KeyList>() {
   }
 
   claim if key_count<Listed<L>>() returns _ { has_clear_labels<Listed<L>>() }
-
-  no_item_repeats<L>()
 }
 
 pub proof fn bools_have_clear_labels() { claim has_clear_labels<Bool>() }
@@ -133,7 +129,6 @@ proof fn pair_is_whole(a: [u8], b: [u8]) {
   claim is_whole("(" + a + ", " + b + ")")
 
   scan_joined("(", a)
-  prove scan("(" + a + ",") == scan("(")
   scan_joined("(" + a + ", ", b)
 }
 
@@ -149,7 +144,6 @@ proof fn cases_are_whole<K: Finite>(name: [u8]) {
   claim every key: K {
     if key.label() returns label { is_whole(name + "(" + label + ")") }
   } by {
-    prove are_told_apart(key, key)
     if key.label() returns label { scan_joined(name + "(", label) }
   }
 }

@@ -49,23 +49,11 @@ proof fn plain_bytes_read_back(text: [u8], value: [u8], bytes: [u8]) {
 proof fn escape_reads_back(text: [u8], value: [u8], byte: u8) {
   require byte is '"' | '\\'
   claim if is_open_label(text, value) { is_open_label(text + ['\\', byte], value + [byte]) }
-
-  prove if is_open_label(text, value) {
-    reading(text + ['\\']).expecting == :escape and scan(text + ['\\']).quoting == :after_backslash
-  }
 }
 
 proof fn hex_reads_back(text: [u8], value: [u8], high: u8, low: u8) {
   require digit_of(high) < 16 and digit_of(low) < 16
   claim if is_open_label(text, value) {
     is_open_label(text + ['\\', 'x', high, low], value + [hex_byte(high, low)])
-  }
-
-  if is_open_label(text, value) {
-    prove reading(text + ['\\']) == Reading { expecting: :escape, value }
-    prove reading(text + ['\\', 'x']) == Reading { expecting: :high_digit, value }
-    prove reading(text + ['\\', 'x', high]) == Reading { expecting: :low_digit(high), value }
-    prove scan(text + ['\\', 'x']) == scan(text)
-    prove scan(text + ['\\', 'x', high]) == scan(text)
   }
 }

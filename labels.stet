@@ -60,11 +60,8 @@ fn add_printable(edit text: Text, char: Char) {
       }
 
       digits = byte.hex(2)
-      prove digits.size == 2 and hex_byte(digits[0], digits[1]) == byte
       proof hex_reads_back(text, value + encoded.bytes[..done], digits[0], digits[1])
-      spec before = text.bytes
       text.add("\\x{digits}")
-      prove text == before + ['\\', 'x', digits[0], digits[1]]
     }
   } else {
     proof if char is not '"' | '\\' { plain_bytes_read_back(text, value, "{char}") }

@@ -165,6 +165,7 @@ pub type Mixed = (Either<Day, Listed<Regions>?>, (Below<5_000_000_000>, Bool)?)
 pub proof fn labels_differ(one: Mixed, other: Mixed) {
   claim if one.label() returns a and other.label() returns b { (a == b) == identical(one, other) }
 
+  // One step for each part, from the inside out. The prover could skip some, but they show the way.
   prove has_clear_labels<Day>()
 
   lists_have_clear_labels<Regions>()
@@ -177,7 +178,6 @@ pub proof fn labels_differ(one: Mixed, other: Mixed) {
   optionals_have_clear_labels<(Below<5_000_000_000>, Bool)>()
 
   pairs_have_clear_labels<Either<Day, Listed<Regions>?>, (Below<5_000_000_000>, Bool)?>()
-  prove are_told_apart(one, other)
 }
 
 pub type Offsets {}
@@ -187,11 +187,7 @@ pub Offsets is KeyList {
   items = [-5, 5, 10]
 }
 
-pub proof fn listed_numbers_have_clear_labels() {
-  claim has_clear_labels<Listed<Offsets>>()
-
-  lists_have_clear_labels<Offsets>()
-}
+pub proof fn listed_numbers_have_clear_labels() { claim has_clear_labels<Listed<Offsets>>() }
 
 // A lookup can't panic either.
 pub fn look_up(map: TotalMap<Mixed, Int>, key: Mixed) -> Int {
