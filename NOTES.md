@@ -31,8 +31,8 @@ None.
 - A printed report begins with both totals, in plain digits, as in `1 conflict, 1440 missing keys`.
   A key with two conflicts counts twice. The conflicts come next, in the order that they arose, and
   then the missing keys, in order of position. It names keys and sources, but not values.
-- In a printed report or conflict, a character that's unsafe to print, in a source or in a user's own
-  label, is written as its bytes, such as `\x0a`. Backslashes there are left as they are.
+- In a printed report or conflict, a character that's unsafe to print, in a source or in a user's
+  own label, is written as its bytes, such as `\x0a`. Backslashes there are left as they are.
 - A listed key's label is in double quotes if its value's printed text is empty, begins or ends with
   a space (U+0020), or holds a comma, a round bracket, a double quote, a backslash or a character
   that's unsafe to print. The last three are then written `\"`, `\\` and as bytes. Reports,

@@ -97,7 +97,8 @@ the value and source of both its first assignment and the later one.
 
 A printed report begins with its totals, such as `1 conflict, 144 missing keys`. Then it has a line
 for each conflict, and one for each missing key. To see all of it, catch it and use `Console.print`.
-`Log.line`, and a failure that leaves `main`, put it on one line and cut it off at about 1,000 bytes.
+`Log.line`, and a failure that leaves `main`, put it on one line and cut it off at about 1,000
+bytes.
 
 | `KeySet<K>` | |
 |-|-|
@@ -132,10 +133,10 @@ printing, makes two keys look alike, the package doesn't tell them apart.
 - The check on a list fails exactly when a value is repeated, and no list can be a domain without
   passing it. `of` finds a key exactly when the value is listed, and `item` gives that value back.
 - A listed value's label shows where it ends and which text it stands for, whatever that text is.
-- No two keys have the same label in `Bool`, in any list whose values print differently, or in pairs,
-  alternatives and optional keys made of such domains, to any depth. That plain variants and `Below`
-  can be among the parts, and that listed texts and Ints print differently, is proved for just one
-  domain of each.
+- No two keys have the same label in `Bool`, in any list whose values print differently, or in
+  pairs, alternatives and optional keys made of such domains, to any depth. That plain variants and
+  `Below` can be among the parts, and that listed texts and Ints print differently, is proved for
+  just one domain of each.
 
 ### Maps, builders and sets
 These hold for any domain that's one to one, whatever its size.
