@@ -1,7 +1,9 @@
 # Notes
 
 ## Open questions about the spec
-None.
+- What should `*` or `a..b` mean where a user's own domain has a key with just that label? The
+  ticket makes it a pattern, and also says that such a label is never read as another key. For now
+  it's an unknown key there, since a refusal can't assign the wrong keys.
 
 ## What must always hold
 1. Every key has its own position in the array, and every position has a key, however the domain
@@ -17,6 +19,11 @@ None.
    own.
 9. Two different keys never have the same label, in any domain composed from plain variants, `Bool`,
    `Below`, and listed texts or whole numbers.
+10. In those domains, a map that's written, and read into a new builder, finishes as the same map,
+    if its values read back.
+11. A line of a table assigns exactly the keys that its pattern names, and a text with a bad line
+    assigns nothing.
+12. A key's label is never read as another key, even in a user's own domain.
 
 ## Other rules
 - A domain's keys are fixed when the program is built. Values may come from anywhere.
@@ -34,12 +41,36 @@ None.
 - In a printed report or conflict, a character that's unsafe to print, in a source or in a user's
   own label, is written as its bytes, such as `\x0a`. Backslashes there are left as they are.
 - A listed key's label is in double quotes if its value's printed text is empty, begins or ends with
-  a space (U+0020), or holds a comma, a round bracket, a double quote, a backslash or a character
-  that's unsafe to print. The last three are then written `\"`, `\\` and as bytes. Reports,
-  conflicts, maps and sets all show that label, and don't escape it again.
+  a space (U+0020), or holds `*`, `=`, `#`, `..`, a comma, a round bracket, a double quote, a
+  backslash or a character that's unsafe to print. The last three are then written `\"`, `\\` and as
+  bytes. Reports, conflicts, maps, sets and tables all show that label, and don't escape it again.
 - A listed key that's printed by itself, or as a map's value, gives its plain value.
 - A domain may have no keys. Its builder finishes at once, and folding it away leaves `start`.
 - A domain with more keys than a `Size` can count stops the build, if the program needs its count
   or a position in it.
 - `KeySet.matching` tries each key once, in order of position. Its test's first failure ends the
   call, and is passed on.
+- A label is read as it prints, but for spaces and tabs around its parts and brackets, and needless
+  quotes around a listed value. So `02`, `Mon`, `"mon"` for a variant and `"\x41"` for a listed `A`
+  name no key.
+- A label that two keys share is an unknown key, in a list as in a user's own domain. So is an own
+  label that would need quotes if it were listed.
+- In a pattern, `*` stands for any part, and `a..b` for the keys from a to b by position, in a part
+  that isn't a pair, an alternative or an optional key. A backward range is refused.
+- A lone word that names no key is an unknown key, even where a pair belongs. Any other misshapen
+  pattern has bad form. Three dots in a row outside quotes always give bad form. Otherwise, of
+  several faults in a pattern, the first is reported.
+- A table's line is `pattern = value`, and is a slice with the source `name:line`. Empty lines and
+  those that begin with `#` are skipped. A line with no `=` outside quotes has bad form, whatever
+  else is wrong with it. Otherwise a fault in the pattern wins over one in the value.
+- Only LF and CRLF end a line, and only spaces and tabs are ignored. Any other CR, or a byte order
+  mark, is part of its line.
+- A quoted value may spell any character as bytes, with hex digits in either case. An escape other
+  than `\"`, `\\` and `\xNN` has bad form.
+- The caller's way to read a value is called once for each line that has no other fault, in order,
+  even after a bad line.
+- A failed reading lists every bad line once, in order. It prints as a total and one line for each,
+  with unsafe characters written as bytes. It keeps the caller's failure, but doesn't print it.
+- A written table has a line `label = value` for each key, in order of position, with the value
+  quoted as a listed label would be. Unsafe characters in a user's own label are written as bytes.
+- A line's time depends on the keys that it names, not on the composed domain's size.
