@@ -113,7 +113,8 @@ Its first failure ends the call, and is passed on.
 ## Labels
 Reports, conflicts, maps and sets name a key by its `label`, such as `(mon, some("Portland, OR"))`.
 A listed value is in double quotes there if its printed text:
-- is empty, or begins or ends with a space; or
+- is empty, or begins or ends with a space;
+- holds `*`, `=`, `#` or `..`, which mean something in a table; or
 - holds a comma, a round bracket, a double quote, a backslash or a character that's unsafe to print.
 
 Inside the quotes, the last three are written `\"`, `\\` and as bytes, such as `\x0a`. A listed key

@@ -35,6 +35,8 @@ fn could_be_misread(text: Str) -> Bool {
   text.is_empty()
     or text.starts_with(" ")
     or text.ends_with(" ")
+    or text.contains("..")
+    or text.chars.any(char => char is '*' | '=' | '#')
     or text.chars.any(char => char is ',' | '(' | ')' | '"' | '\\' or char.is_unsafe_to_print())
 }
 

@@ -21,6 +21,11 @@ test label_for {
   "\u{7f}"        => `"\x7f"`
   "\u{85}"        => `"\xc2\x85"`
   "\u{202e}"      => `"\xe2\x80\xae"`
+  "a*"            => `"a*"`
+  "a=b"           => `"a=b"`
+  "a#"            => `"a#"`
+  "1..5"          => `"1..5"`
+  ".1. .5."       => ".1. .5."
   "a  b"          => "a  b"
   "\u{a0}"        => "\u{a0}"
   `{a}: [b]; 'c'` => `{a}: [b]; 'c'`
@@ -72,7 +77,7 @@ test "every character reads back, and is quoted only if it could be misread" {
   for code in 0..0x11_0000 {
     char = Char.of(u32(code)) else continue
     text = "{char}"
-    is_odd = ` ,()"\`.contains(text) or char.is_unsafe_to_print()
+    is_odd = ` *=#,()"\`.contains(text) or char.is_unsafe_to_print()
     expect (label_for(text) != text) == is_odd
     if is_odd { expect_read_back(text, ")") }
   }
