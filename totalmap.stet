@@ -12,6 +12,7 @@ part axes
 part sets
 part builders
 part slices
+part tables
 part label_laws
 part label_reading
 part any_domain

@@ -25,3 +25,13 @@ pub Places is KeyList {
 }
 
 pub type Place = Listed<Places>
+
+// Texts that hold a table's own punctuation, and two that only look as if they might.
+pub type Marks {}
+
+pub Marks is KeyList {
+  Item = Text
+  items = ["*", "#1", "a=b", "1..5", "09:30", "New York"]
+}
+
+pub type Mark = Listed<Marks>
