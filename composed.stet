@@ -24,6 +24,7 @@ pub Pair<A: Finite, B: Finite> is Finite {
   }
 
   fn label(self) -> Text { "({self.0.label()}, {self.1.label()})" }
+  fn label_shape() -> Shape { :pair(part_of<A>(), part_of<B>()) }
 }
 
 // A key from one domain or from another. The two sides stay apart even if they're the same domain.
@@ -55,6 +56,8 @@ pub Either<A: Finite, B: Finite> is Finite {
       :right(key) => "right({key.label()})"
     }
   }
+
+  fn label_shape() -> Shape { :either(part_of<A>(), part_of<B>()) }
 }
 
 // None comes first.
@@ -73,4 +76,6 @@ pub Optional<K: Finite> is Finite {
   fn label(self) -> Text {
     if self is some(key) { "some({key.label()})" } else { "none" }
   }
+
+  fn label_shape() -> Shape { :optional(part_of<K>()) }
 }

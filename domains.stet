@@ -21,6 +21,11 @@ pub trait Finite: Plain + Key reads, builds {
 
   // How a message names the key. Optionals aren't Shown, so that trait wouldn't cover every domain.
   label(self) -> Text uses nothing
+
+  // How labels lead back to keys. Without a better way, they're compared with each key's own.
+  internal label_shape() -> Shape uses nothing {
+    :labeled(Labels { count: Self.key_count, label_at: label_at<Self>(_) })
+  }
 }
 
 // No two keys share a position.
@@ -108,4 +113,10 @@ pub Below<n> is Finite {
   fn position(self) -> Size { Int(self) }
   fn key_at(position: Size) -> Self { Below<n>(position) }
   fn label(self) -> Text { "{self}" }
+  fn label_shape() -> Shape { :indexed(number_position(_, n)) }
+}
+
+fn number_position(word: Str, count: Size) -> Size? {
+  number = try word.to_int()
+  if 0 <= number < count and "{number}" == word { some(number) } else { none }
 }

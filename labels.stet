@@ -12,6 +12,12 @@ fn label_for(text: Str) -> Text {
     return text
   }
 
+  quoted(text)
+}
+
+fn quoted(text: Str) -> Text {
+  claim is_whole(result) and result.starts_with("\"") and reading(result).value == text
+
   var label = "\""
   for char in text.chars {
     invariant is_open_label(label, reading(label).value)
@@ -27,6 +33,29 @@ fn label_for(text: Str) -> Text {
 
   label.push('"')
   label
+}
+
+// Undoes `quoted`. Returns none unless the word is one quoted text, whose bytes are valid UTF-8.
+fn unquote(word: Str) -> Text? {
+  var rest = try word.bytes.strip_prefix("\""), value = List<u8>()
+  loop {
+    match rest {
+      ['"'] => return value.into_text()
+      ['\\', '"' | '\\', ..] => {
+        value.push(rest[1])
+        rest = rest[2..]
+      }
+      ['\\', 'x', high, low, ..] => {
+        value.push(u8((try high.to_digit(16)) * 16 + (try low.to_digit(16))))
+        rest = rest[4..]
+      }
+      [] | ['"' | '\\', ..] => return none
+      [byte, ..] => {
+        value.push(byte)
+        rest = rest[1..]
+      }
+    }
+  }
 }
 
 fn could_be_misread(text: Str) -> Bool {

@@ -55,6 +55,23 @@ pub Listed<L> is Finite {
 
   fn key_at(position: Size) -> Self { Listed { index: position } }
   fn label(self) -> Text { label_for("{self}") }
+  fn label_shape() -> Shape { :indexed(listed_position<L>(_)) }
+}
+
+// The position of the value that prints as each text, or none if several do.
+const text_positions<L: KeyList>: Map<Text, Size?> = positions_by_text(L.items)
+
+fn positions_by_text<T: Shown>(items: [T]) -> Map<Text, Size?> {
+  var positions = Map<Text, Size?>()
+  for index, item in items { add_label(edit positions, "{item}", index) }
+  positions
+}
+
+// A value is spelled as its label is, but may have quotes that it doesn't need.
+fn listed_position<L: KeyList>(word: Str) -> Size? {
+  text = unquote(word) else Text(word)
+  if word != label_for(text) and word != quoted(text) { return none }
+  try text_positions<L>.get(text)
 }
 
 // If a list can be used as a domain at all, no value is in it twice.

@@ -12,6 +12,8 @@ part axes
 part sets
 part builders
 part slices
+part shapes
+part patterns
 part tables
 part label_laws
 part label_reading

@@ -31,6 +31,25 @@ test label_for {
   `{a}: [b]; 'c'` => `{a}: [b]; 'c'`
 }
 
+test unquote {
+  `""`             => some("")
+  `"a\"b\\"`       => some(`a"b\`)
+  `"\x41\xC3\xa9"` => some("Aé")
+  "\"a\tb\""       => some("a\tb")
+  ""               => none
+  `a`              => none
+  `"`              => none
+  `"a\"`           => none
+  `"a" `           => none
+  `"a""b"`         => none
+  `"\n"`           => none
+  `"\x4"`          => none
+  `"\x+4"`         => none
+  `"\xff"`         => none
+}
+
+test "any text comes back from its quotes" (text: Text) { expect unquote(quoted(text)) == text }
+
 // Reads a listed value's label from the start of a text, as a person would. It returns the value's
 // bytes, and what comes after the label.
 fn read_label(text: Str) -> (List<u8>, List<u8>) {

@@ -1,6 +1,8 @@
 // When a listed value is quoted, and where its label shows.
 
-import totalmap { Below, Builder, Either, Finite, KeyList, KeySet, Listed, TotalMap, all_keys }
+import totalmap {
+  Below, Builder, Either, Finite, KeyList, KeySet, Listed, TotalMap, all_keys, key_from_label,
+}
 import ./samples { Nested, Place }
 
 test "a map and a set quote a place with a comma, and the place itself stays plain" {
@@ -107,6 +109,17 @@ type Maybe<K> = K?
 
 fn expect_distinct_labels<K: Finite>() {
   expect Set.of(all_keys<K>().map(key => key.label())).size == K.key_count
+}
+
+fn expect_keys_found<K: Finite>() {
+  for key in all_keys<K>() { expect key_from_label<K>(key.label()) == some(key) }
+}
+
+test "every label leads back to its own key, however the keys are composed" {
+  expect_keys_found<(Lookalike, Piece)>()
+  expect_keys_found<Maybe<Either<Lookalike?, Lookalike>?>>()
+  expect_keys_found<((Piece?, Piece), Either<Piece, (Piece, Piece?)>)>()
+  expect_keys_found<(Nested, (Below<12>, (Listed<Offsets>, Listed<Sizes>)))>()
 }
 
 test "no two pairs of texts have the same label" {

@@ -1,6 +1,6 @@
 // The domains that the tests share.
 
-import totalmap { Either, KeyList, Listed }
+import totalmap { Below, Either, Finite, KeyList, Listed }
 
 pub type Day = mon | tue | wed
 pub type Class = adult | child
@@ -35,3 +35,18 @@ pub Marks is KeyList {
 }
 
 pub type Mark = Listed<Marks>
+
+pub type Weekday = mon | tue | wed | thu | fri | sat | sun
+pub type DayOrNumber = Either<Weekday, Below<3>>?
+
+// A user's own domain, in which two keys share a label.
+pub data Level { rank: Below<3> }
+
+pub Level is Finite {
+  key_count = 3
+  fn position(self) -> Size { @rank.position() }
+  fn key_at(position: Size) -> Level { Level { rank: Below<3>(position) } }
+  fn label(self) -> Text {
+    if @position() == 0 { "low" } else { "high" }
+  }
+}
