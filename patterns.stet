@@ -1,62 +1,121 @@
-// Reading a label back into its key.
+// Reading labels and patterns. A pattern is a label in which `*` stands for any part, and
+// `mon..fri` for a range.
 
 part of totalmap
 
-// Returns the key that has this label, or none if there isn't exactly one.
-pub fn key_from_label<K: Finite>(label: Str) -> K? {
-  var domain = part_of<K>(), reader = Reader { rest: label }
-  position = reader.read_part(edit domain) catch _ { return none }
-  if reader.is_at_end() { some(K.key_at(position)) } else { none }
-}
+// Why a pattern was refused. Each case holds the pattern, word or range that's at fault.
+pub type PatternFault = bad_form(Text) | unknown_key(Text) | backward_range(Text)
 
-type Misread {}
-
-const blanks = ascii_set(" \t")
-
-type Reader { rest: Str }
-
-// It recurses no deeper than the domain is nested, whatever the text holds.
-fn Reader.read_part(edit self, edit part: Part) -> Size fails Misread {
-  word = @read_word()
-  match edit part.shape {
-    :pair(first, second) if word.is_empty() => {
-      @require_mark("(")
-      row = @read_part(edit first)
-      @require_mark(",")
-      column = @read_part(edit second)
-      @require_mark(")")
-      row * second.count + column
-    }
-    :either(left, _) if word == "left" => @read_case(edit left)
-    :either(left, right) if word == "right" => left.count + @read_case(edit right)
-    :optional(_) if word == "none" => 0
-    :optional(inner) if word == "some" => 1 + @read_case(edit inner)
-    :indexed(position_of_word) => position_of_word(word) else fail Misread {}
-    :labeled(labels) => labels.position(word) else fail Misread {}
-    else => fail Misread {}
+PatternFault is Shown {
+  fn text(self) -> Text {
+    on_one_line(match self {
+      :bad_form(text) => "bad form: {text}"
+      :unknown_key(word) => "unknown key: {word}"
+      :backward_range(range) => "backward range: {range}"
+    })
   }
 }
 
-fn Reader.read_case(edit self, edit part: Part) -> Size fails Misread {
+// Returns the key that has this label, or none if there isn't exactly one.
+pub fn key_from_label<K: Finite>(label: Str) -> K? {
+  var domain = part_of<K>()
+  keys = read_pattern(edit domain, label) catch _ { return none }
+  if keys.layout is :label { some(K.key_at(keys.start)) } else { none }
+}
+
+// Returns the keys that a pattern names, such as `(mon..fri, *)`.
+pub fn KeySet.from_pattern(pattern: Str) -> KeySet<K> fails PatternFault {
+  var domain = part_of<K>()
+  KeySet<K>.selected(read_pattern(edit domain, pattern))
+}
+
+fn KeySet.selected(keys: Selection) -> KeySet<K> {
+  var set = KeySet<K>.empty()
+  for index in 0..keys.count { set.add(K.key_at(keys.position(index))) }
+  set
+}
+
+const blanks = ascii_set(" \t")
+
+type Reader { pattern: Str, rest: Str }
+
+fn read_pattern(edit domain: Part, pattern: Str) -> Selection fails PatternFault {
+  var reader = Reader { pattern, rest: pattern }
+
+  // `1...5` could run from `1.` to `5`, or from `1` to `.5`.
+  if find_unquoted(pattern, ["..."]) is not none { fail reader.bad_form() }
+  keys = reader.read_part(edit domain)
+  if not reader.rest.trim_chars(blanks).is_empty() { fail reader.bad_form() }
+  keys
+}
+
+// It recurses no deeper than the domain is nested, whatever the text holds.
+fn Reader.read_part(edit self, edit part: Part) -> Selection fails PatternFault {
+  word = @read_word()
+  if word == "*" { return Selection.run(0, part.count) }
+
+  match edit part.shape {
+    :pair(first, second) if word.is_empty() => {
+      @require_mark("(")
+      rows = @read_part(edit first)
+      @require_mark(",")
+      columns = @read_part(edit second)
+      @require_mark(")")
+      Selection.pairs(rows, columns, second.count)
+    }
+    :either(left, _) if word == "left" => @read_case(edit left, 0)
+    :either(left, right) if word == "right" => @read_case(edit right, left.count)
+    :optional(_) if word == "none" => Selection.one(0)
+    :optional(inner) if word == "some" => @read_case(edit inner, 1)
+    :indexed(position_of_word) => @read_range(word, end => position_of_word(end))
+    :labeled(labels) => @read_range(word, end => labels.position(end))
+    else => {
+      if @rest.starts_with("(") or @rest.starts_with("..") { fail @bad_form() }
+      fail @fault_in(word)
+    }
+  }
+}
+
+// Reads the brackets after `left`, `right` or `some`, whose keys begin at `start`.
+fn Reader.read_case(edit self, edit part: Part, start: Size) -> Selection fails PatternFault {
   @require_mark("(")
-  position = @read_part(edit part)
+  var keys = @read_part(edit part)
   @require_mark(")")
-  position
+  keys.start += start
+  keys
+}
+
+// Gives the key that `low` names, or the range that it begins.
+fn Reader.read_range(edit self, low: Str, find: fn(Str) -> Size?) -> Selection fails PatternFault {
+  if @rest.starts_with("(") { fail @bad_form() }
+  first = find(low) else fail @fault_in(low)
+  @rest = @rest.strip_prefix("..") else return Selection.one(first)
+
+  high = @read_word()
+  last = find(high) else fail @fault_in(high)
+  if last < first { fail :backward_range("{low}..{high}") }
+  Selection.run(first, last - first + 1)
 }
 
 // Reads up to the next punctuation. The word keeps its quotes, but not the blanks around it.
 fn Reader.read_word(edit self) -> Str {
-  end = find_unquoted(@rest, [",", "(", ")"]) else @rest.size
+  end = find_unquoted(@rest, [",", "(", ")", ".."]) else @rest.size
   word = @rest[..end].trim_chars(blanks)
   @rest = @rest[end..]
   word
 }
 
-fn Reader.require_mark(edit self, mark: Str) fails Misread {
-  @rest = @rest.trim_start_chars(blanks).strip_prefix(mark) else fail Misread {}
+fn Reader.require_mark(edit self, mark: Str) fails PatternFault {
+  @rest = @rest.trim_start_chars(blanks).strip_prefix(mark) else fail @bad_form()
 }
 
-fn Reader.is_at_end(self) -> Bool { @rest.trim_chars(blanks).is_empty() }
+fn Reader.bad_form(self) -> PatternFault { :bad_form(@pattern.trim_chars(blanks)) }
+
+// Says why a word names no key. It's only an unknown one if it's spelled as some key might be.
+fn Reader.fault_in(self, word: Str) -> PatternFault {
+  is_misquoted = word.has('"') and unquote(word) is none
+  if word is "" | "*" or is_misquoted { @bad_form() } else { :unknown_key(word) }
+}
 
 // Returns where the first of these marks is, not counting any between double quotes.
 fn find_unquoted(text: Str, marks: [Str]) -> Size? {

@@ -26,6 +26,7 @@ internal type Labels {
 fn label_at<K: Finite>(position: Size) -> Text { K.key_at(position).label() }
 
 fn Labels.position(edit self, word: Str) -> Size? {
+  if could_be_misread(word) { return none }
   if @positions is none {
     var positions = Map<Text, Size?>()
     for position in 0..@count { add_label(edit positions, @label_at(position), position) }

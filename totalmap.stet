@@ -13,6 +13,7 @@ part sets
 part builders
 part slices
 part shapes
+part selections
 part patterns
 part tables
 part label_laws

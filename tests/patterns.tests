@@ -1,0 +1,102 @@
+// From a pattern to a set.
+
+import totalmap { Below, Either, Finite, KeyList, KeySet, Listed, PatternFault, all_keys }
+import ./samples { Class, Day, DayOrNumber, Level, Mark, Weekday }
+
+fn named<K: Finite>(pattern: Str) -> Text { "{KeySet<K>.from_pattern(pattern)}" }
+
+test "a star stands for the whole key, or for a part at any depth" {
+  expect KeySet<DayOrNumber>.from_pattern("*").count() == 11
+  expect KeySet<DayOrNumber>.from_pattern("some(*)").count() == 10
+  expect named<DayOrNumber>("none") == `{none}`
+  expect named<(Level, Day)>("( * ,mon)") == `{(low, mon), (high, mon), (high, mon)}`
+}
+
+test "a range has both ends, and every key between them" {
+  expect named<DayOrNumber>("some(left(sat..sun))") == `{some(left(sat)), some(left(sun))}`
+  expect named<DayOrNumber>("some(right(1..1))") == `{some(right(1))}`
+  expect named<Weekday>(" tue\t.. thu ") == `{tue, wed, thu}`
+  expect named<Bool>("false..true") == `{false, true}`
+  expect named<Mark>(`"a=b"..09:30`) == `{"a=b", "1..5", 09:30}`
+  expect named<Mark>(`"*"`) == `{"*"}`
+}
+
+type Coins {}
+
+Coins is KeyList {
+  Item = Int
+  items = [50, -1, 5]
+}
+
+test "a range goes by position, and not by value" {
+  expect named<Listed<Coins>>("50..-1") == `{50, -1}`
+  expect named<Listed<Coins>>("5..50") fails PatternFault.backward_range("5..50")
+}
+
+type Dotted {}
+
+Dotted is KeyList {
+  Item = Text
+  items = ["1", "1.", "...", ".5", "5"]
+}
+
+test "three dots in a row are refused outside quotes" {
+  expect named<Listed<Dotted>>(each("1...5", "1....5", "...", "x...y")) fails :bad_form(_)
+  expect named<Listed<Dotted>>(each("1. .. .5", `"1."..".5"`)) == `{1., "...", .5}`
+  expect named<Listed<Dotted>>(`"..."`) == `{"..."}`
+}
+
+type Visit = (Day, Either<Class, Mark>?)
+
+test "a misshapen pattern has bad form" {
+  pattern = each(
+    "",
+    "(mon, none)..(tue, none)",
+    "(mon, none..some(left(adult)))",
+    "(mon, some(left(adult)..left(child)))",
+    "(mon..tue..wed, *)",
+    "(mon.., *)",
+    "(..tue, *)",
+    "(mon..*, *)",
+    "(*..tue, *)",
+    "mon..tue",
+    "(mon, *",
+    "(mon, *))",
+    "(mon, *, *)",
+    "(mon)",
+    "((mon), *)",
+    "(, *)",
+    "*(mon, *)",
+    "(mon, some)",
+    "(mon, some(middle(adult)))",
+    `(mon, some(right("*)))`,
+    `(mon, some(right("*" x)))`,
+    `(mon, some(right("\xff")))`,
+  )
+  expect named<Visit>(" {pattern} ") fails PatternFault.bad_form(text) and text == pattern
+  expect named<DayOrNumber>("none..some(left(mon))") fails :bad_form(_)
+}
+
+test "a word that names no key is given as it was written" {
+  expect named<Visit>("(Mon, *)") fails :unknown_key("Mon")
+  expect named<Visit>("(mon.. sun, *)") fails :unknown_key("sun")
+  expect named<Visit>("(m*, *)") fails :unknown_key("m*")
+  expect named<Visit>("(*, nothing)") fails :unknown_key("nothing")
+  expect named<Visit>(`(*, some(right("a, b")))`) fails :unknown_key(`"a, b"`)
+  expect named<Level>("low..high") fails :unknown_key("high")
+}
+
+test "a fault prints on one line" {
+  expect named<Day>("mon\ntue") fails fault and "{fault}" == `unknown key: mon\x0atue`
+}
+
+test "deep brackets are refused like any others" {
+  expect named<Visit>("(".repeat(1_000_000)) fails :bad_form(_)
+}
+
+type Huge = Below<5_000_000_000>
+
+test "a pattern may name no keys, however large its other parts are" {
+  expect named<((Below<0>, Huge), Huge)>("((*, 4999999999), *)") == `{}`
+  expect named<(Huge, (Huge, Below<0>))>("(*, (*, *))") == `{}`
+}
