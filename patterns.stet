@@ -37,38 +37,43 @@ fn KeySet.selected(keys: Selection) -> KeySet<K> {
 
 const blanks = ascii_set(" \t")
 
-type Reader { pattern: Str, rest: Str }
+// `line` is the table's line that begins with the pattern, or none if the pattern stands alone.
+type Reader { pattern: Str, line: Str?, rest: Str }
 
-fn read_pattern(edit domain: Part, pattern: Str) -> Selection fails PatternFault {
-  var reader = Reader { pattern, rest: pattern }
+fn read_pattern(edit domain: Part, pattern: Str, line: Str? = none) -> Selection
+    fails PatternFault {
+  var reader = Reader { pattern, line, rest: pattern }
 
   // `1...5` could run from `1.` to `5`, or from `1` to `.5`.
   if find_unquoted(pattern, ["..."]) is not none { fail reader.bad_form() }
-  keys = reader.read_part(edit domain)
+  keys = reader.read_part(edit domain, if line is none { "" } else { "=" })
   if not reader.rest.trim_chars(blanks).is_empty() { fail reader.bad_form() }
   keys
 }
 
-// It recurses no deeper than the domain is nested, whatever the text holds.
-fn Reader.read_part(edit self, edit part: Part) -> Selection fails PatternFault {
+// `ending` has the marks that should follow the part. This recurses no deeper than the domain is
+// nested, whatever the text holds.
+fn Reader.read_part(edit self, edit part: Part, ending: Str) -> Selection fails PatternFault {
+  if edit part.shape is :labeled(labels) { @check_labels(edit labels, ending) }
   word = @read_word()
   if word == "*" { return Selection.run(0, part.count) }
 
   match edit part.shape {
     :pair(first, second) if word.is_empty() => {
       @require_mark("(")
-      rows = @read_part(edit first)
+      rows = @read_part(edit first, ",")
       @require_mark(",")
-      columns = @read_part(edit second)
+      @rest = @rest.trim_prefix(" ")  // A pair prints this one. Any more may be an own label's.
+      columns = @read_part(edit second, ")" + ending)
       @require_mark(")")
       Selection.pairs(rows, columns, second.count)
     }
-    :either(left, _) if word == "left" => @read_case(edit left, 0)
-    :either(left, right) if word == "right" => @read_case(edit right, left.count)
+    :either(left, _) if word == "left" => @read_case(edit left, 0, ending)
+    :either(left, right) if word == "right" => @read_case(edit right, left.count, ending)
     :optional(_) if word == "none" => Selection.one(0)
-    :optional(inner) if word == "some" => @read_case(edit inner, 1)
+    :optional(inner) if word == "some" => @read_case(edit inner, 1, ending)
     :indexed(position_of_word) => @read_range(word, end => position_of_word(end))
-    :labeled(labels) => @read_range(word, end => labels.position(end))
+    :labeled(labels) => @read_range(word, end => try labels.positions.get(end))
     else => {
       if @rest.starts_with("(") or @rest.starts_with("..") { fail @bad_form() }
       fail @fault_in(word)
@@ -76,10 +81,20 @@ fn Reader.read_part(edit self, edit part: Part) -> Selection fails PatternFault 
   }
 }
 
+// A user's own label has no quotes, so one like `*`, ` a` or `a = b` would be read as other keys.
+// This refuses it first.
+fn Reader.check_labels(self, edit labels: Labels, ending: Str) fails PatternFault {
+  // A lone pattern needs no memory for the labels that aren't in it.
+  labels.collect(label => @line is not none or @pattern.contains(label))
+  ahead = (@line else @pattern)[@pattern.size - @rest.size..]
+  if labels.awkward_start(ahead, ending) is some(label) { fail :unknown_key(label) }
+}
+
 // Reads the brackets after `left`, `right` or `some`, whose keys begin at `start`.
-fn Reader.read_case(edit self, edit part: Part, start: Size) -> Selection fails PatternFault {
+fn Reader.read_case(edit self, edit part: Part, start: Size, ending: Str) -> Selection
+    fails PatternFault {
   @require_mark("(")
-  var keys = @read_part(edit part)
+  var keys = @read_part(edit part, ")" + ending)
   @require_mark(")")
   keys.start += start
   keys

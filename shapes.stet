@@ -16,24 +16,62 @@ internal type Part { count: Size, shape: Shape }
 
 fn part_of<K: Finite>() -> Part { Part { count: K.key_count, shape: K.label_shape() } }
 
-// A user's own domain may be huge, so its labels are only listed once a word is looked up in it.
+// A user's own domain may be huge, so its labels are only collected once a reader comes to it.
 internal type Labels {
   count: Size,
   label_at: fn(Size) -> Text,
-  positions: Map<Text, Size?>? = none,
+  is_collected: Bool = false,
+  positions: Map<Text, Size?> = Map(),
+  // The labels that would need quotes if they were listed, and how long those are.
+  awkward: Set<Text> = Set(),
+  awkward_sizes: Set<Size> = Set(),
 }
 
 fn label_at<K: Finite>(position: Size) -> Text { K.key_at(position).label() }
 
-fn Labels.position(edit self, word: Str) -> Size? {
-  if could_be_misread(word) { return none }
-  if @positions is none {
-    var positions = Map<Text, Size?>()
-    for position in 0..@count { add_label(edit positions, @label_at(position), position) }
-    @positions = positions
+// Only the first call does anything.
+fn Labels.collect(edit self, is_wanted: fn(Str) -> Bool) {
+  if replace(edit @is_collected, true) { return }
+  for position in 0..@count {
+    label = @label_at(position)
+    if not is_wanted(label) { continue }
+    if could_be_misread(label) {
+      // Reports and tables have the second spelling.
+      for spelling in [label, on_one_line(label)] {
+        @awkward.add(spelling)
+        @awkward_sizes.add(spelling.size)
+      }
+    } else {
+      add_label(edit @positions, label, position)
+    }
+  }
+}
+
+// Returns an awkward label that the text begins with, if the marks in `ending` come after it.
+fn Labels.awkward_start(self, text: Str, ending: Str) -> Text? {
+  for size in @awkward_sizes {
+    for start in [text, text.trim_start_chars(blanks)] {
+      label = start.slice(0, size) else continue
+      rest = start[size..]
+
+      // The space in ` = ` is the table's, so `a = 1` isn't about a key that's labeled `a `.
+      if label.ends_with(" ") and rest.starts_with("=") { continue }
+      if begins_with_ending(rest, ending) and @awkward.has(label) { return label }
+    }
   }
 
-  try (try @positions).get(word)
+  none
+}
+
+// An ending is some closing brackets, and then a comma, an equals sign or the end of the text.
+fn begins_with_ending(text: Str, ending: Str) -> Bool {
+  var rest = text.trim_start_chars(blanks)
+  for mark in ending.chars {
+    if rest.next_char() != mark { return false }
+    rest = rest.trim_start_chars(blanks)
+  }
+
+  rest.is_empty() or ending.bytes.last() is some(',' | '=')
 }
 
 // A label that two keys share names neither.

@@ -92,7 +92,7 @@ fn read_line<V: Owned, E>(
   value_for: fn(Str) -> V fails E,
 ) -> (Selection, V) fails LineFault<E> {
   sign = find_unquoted(line, ["="]) else fail :bad_form(line.trim_chars(blanks))
-  keys = read_pattern(edit domain, line[..sign]) catch fault {
+  keys = read_pattern(edit domain, line[..sign], line) catch fault {
     match fault {
       :bad_form(_) => fail :bad_form(line.trim_chars(blanks))
       :unknown_key(word) => fail :unknown_key(word)
