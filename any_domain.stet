@@ -12,6 +12,7 @@ internal fn call_everything<A: Finite, B: Finite, L: KeyList, V: Owned + Copy + 
   item: L.Item,
   value: V,
   value_for: pure fn(A) -> V fails E,
+  value_of: pure fn(Str) -> V fails E,
   is_member: pure fn(A) -> Bool fails E,
   convert: pure fn(A, V) -> V fails E,
   combine: pure fn(take V, A, V) -> V fails E,
@@ -32,6 +33,10 @@ internal fn call_everything<A: Finite, B: Finite, L: KeyList, V: Owned + Copy + 
   _ = (set.union(other), set.intersection(other), set.difference(other), set.complement())
   _ = (set.keys(), set.is_empty(), set.has_all(other), set == other)
   _ = product(KeySet<A>.empty(), KeySet<B>.full())
+  _ = KeySet<A>.from_pattern("") catch _ {}
+
+  var builder = Builder<A, V>.new()
+  builder.read_table("", "", value_of) catch _ {}
 
   // The prover takes V to be Int. Floats can be equal without being the same, as 0.0 and -0.0 are,
   // or the same without being equal, as NaNs are, so the builder is proved for those too.
@@ -43,6 +48,7 @@ fn call_builder<A: Finite, B: Finite, V: Owned + Copy + Equal>(key: (A, B), valu
   var builder = Builder<A, V>.new()
   builder.set(key.0, value, "")
   builder.set_slice(builder.missing(), value, "")
+  builder.read_table("", "", _ => value) catch _ {}
   _ = builder.finish() catch _ {}
 
   var grid = Builder<(A, B), V>.new()

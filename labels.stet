@@ -65,8 +65,8 @@ fn could_be_misread(text: Str) -> Bool {
     or text.starts_with(" ")
     or text.ends_with(" ")
     or text.contains("..")
-    or text.chars.any(char => char is '*' | '=' | '#')
-    or text.chars.any(char => char is ',' | '(' | ')' | '"' | '\\' or char.is_unsafe_to_print())
+    or text.bytes.any(byte => byte is '*' | '=' | '#' | ',' | '(' | ')' | '"' | '\\')
+    or text.chars.any(char => char.is_unsafe_to_print())
 }
 
 // A source or a user's own label may be any text, so this escapes what could end a line or

@@ -30,8 +30,15 @@ pub fn KeySet.from_pattern(pattern: Str) -> KeySet<K> fails PatternFault {
 }
 
 fn KeySet.selected(keys: Selection) -> KeySet<K> {
+  claim every key: K { result.has(key) == keys.has(key.position(), keys.count) }
+
   var set = KeySet<K>.empty()
-  for index in 0..keys.count { set.add(K.key_at(keys.position(index))) }
+  for index in 0..keys.count {
+    invariant every key: K { set.has(key) == keys.has(key.position(), index) }
+
+    set.add(K.key_at(keys.position(index)))
+  }
+
   set
 }
 

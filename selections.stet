@@ -37,3 +37,10 @@ fn Selection.position(self, index: Size) -> Size {
       rows.position(index / columns.count) * width + columns.position(index % columns.count)
   }
 }
+
+// The position is among the selection's first `count`.
+spec fn Selection.has(self, position: Int, count: Int) -> Bool {
+  require count <= @count
+
+  any index in 0..count { @position(index) returns _ and @position(index) == position }
+}

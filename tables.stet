@@ -45,20 +45,66 @@ pub fn Builder.read_table<K: Finite, V: Owned + Copy + Equal, E>(
   name: Str,
   value_for: fn(Str) -> V fails E,
 ) fails BadLines<E> {
-  for entry in read_entries(part_of<K>(), text, name, value_for) {
+  // A text with a bad line assigns nothing.
+  claim if fails { identical(self, old self) }
+
+  // No text changes or removes what a key was given before.
+  claim every key: K {
+    (old self).assignment(key) is none or @has_left(old self, key)
+  }
+
+  // A key has a value afterward exactly if it had one, or some line was read as naming it.
+  claim if succeeds and read_entries(part_of<K>(), text, name, value_for) returns lines {
+    every key: K {
+      (@assignment(key) is not none)
+        == ((old self).assignment(key) is not none or any_names(lines, key.position()))
+    }
+  }
+
+  entries = read_entries(part_of<K>(), text, name, value_for)
+  for done, entry in entries {
+    invariant every key: K {
+      (old self).assignment(key) is none or @has_left(old self, key)
+    }
+
+    invariant every key: K {
+      (@assignment(key) is not none)
+        == ((old self).assignment(key) is not none or any_names(entries[..done], key.position()))
+    }
+
     @set_selection(entry.keys, entry.value, "{name}:{entry.number}")
   }
 }
 
 // `set_slice` would do, but a KeySet takes time for all the keys that come before its own.
 fn Builder.set_selection(edit self, keys: Selection, value: V, source: Str) {
+  claim every key: K {
+    if keys.has(key.position(), keys.count) {
+      @has_taken(old self, key, value, source)
+    } else {
+      @has_left(old self, key)
+    }
+  }
+
   shared_source = Frozen.of(Text(source))
   for index in 0..keys.count {
+    invariant every key: K {
+      if keys.has(key.position(), index) {
+        @has_taken(old self, key, value, source)
+      } else {
+        @has_left(old self, key)
+      }
+    }
+
     @assign(K.key_at(keys.position(index)), value, shared_source)
   }
 }
 
 type Entry<V: Owned> { number: Size, keys: Selection, value: V }
+
+spec fn any_names<V: Owned>(entries: [Entry<V>], position: Int) -> Bool {
+  any entry in entries { entry.keys.has(position, entry.keys.count) }
+}
 
 fn read_entries<V: Owned, E>(
   take domain: Part,
@@ -66,10 +112,18 @@ fn read_entries<V: Owned, E>(
   name: Str,
   value_for: fn(Str) -> V fails E,
 ) -> List<Entry<V>> fails BadLines<E> {
+  claim if fails failure {
+    failure.lines.size > 0 and every j in 0..failure.lines.size {
+      every i in 0..j { failure.lines[i].number < failure.lines[j].number }
+    }
+  }
+
   var entries = List<Entry<V>>(), bad_lines = List<BadLine<E>>()
 
   // `lines` would drop a byte order mark, which may be the start of a listed key.
   for index, ended in text.split_inclusive('\n') {
+    invariant every bad in bad_lines { bad.number <= index }
+
     number = index + 1
     line = ended.strip_suffix("\r\n") else ended.trim_suffix("\n")
     if line.trim_start_chars(blanks).get(0) is none | some('#') { continue }
