@@ -81,6 +81,7 @@ fn main() {
 | `fix_first(map, a)`, `fix_second(map, b)` | Take a row or a column of a map over pairs |
 | `swap_parts(map)` | Turn `(A, B)` keys into `(B, A)` |
 | `fold_first(map, start, combine)`, `fold_second(…)` | Fold that part away |
+| `to_table(value => …)` | Write it as a table, as below |
 
 For any other reshaping, use `filled_by` with a closure that looks up the old map.
 
@@ -89,6 +90,7 @@ For any other reshaping, use `filled_by` with a closure that looks up the old ma
 | `new()`, `set(key, value, source)` | Start; assign one key. A source is any text, such as `"rates.csv:12"` |
 | `set_slice(keys, value, source)` | Give one value to a `KeySet`. Pass `missing()` to fill the gaps |
 | `set_row(edit builder, a, row, source)`, `set_column(…)` | Assign a row or a column from a map |
+| `read_table(text, name, text => …)` | Assign each line of a table, or fail with `BadLines { name, lines }` |
 | `missing()`, `conflicts`, `assignment(key)` | See how far it has got |
 | `finish()` | Return the map, or fail with `Unfinished { missing, conflicts }` |
 
@@ -103,6 +105,7 @@ bytes.
 | `KeySet<K>` | |
 |-|-|
 | `empty()`, `full()`, `of(keys)`, `matching(test)`, `product(firsts, seconds)` | Make a set |
+| `from_pattern(pattern)` | Make one from a pattern, or fail with a `PatternFault` |
 | `has(key)`, `add(key)`, `remove(key)` | Test or change one key |
 | `keys()`, `count()`, `is_empty()`, `has_all(other)` | Read it |
 | `complement()`, `union(other)`, `intersection(other)`, `difference(other)` | Make another |
@@ -123,6 +126,80 @@ that's printed by itself gives its plain value.
 Two different keys never have the same label, in any domain composed from plain variants, `Bool`,
 `Below`, and listed texts or whole numbers. But if your own `label`, or a listed type's own
 printing, makes two keys look alike, the package doesn't tell them apart.
+
+`key_from_label<K>(label)` returns a label's key, or none. Spaces and tabs around its parts are
+ignored, and a listed value may have quotes that it doesn't need. Otherwise each part is spelled
+exactly as it prints.
+
+## Tables
+```stet
+import me/totalmap { Below, Builder }
+
+type Day = mon | tue | wed | thu | fri | sat | sun
+
+const fares = """
+  # The day, and then the hour.
+  (mon..fri, 0..8) = 250
+  (mon..fri, 9..23) = 400
+  (sat..sun, *) = 700
+  """
+
+fn main() -> u8 {
+  var builder = Builder<(Day, Below<24>), Int>.new()
+  builder.read_table(fares, "fares", text => text.parse_int()) catch bad_lines {
+    Console.print("{bad_lines}")  // `1 bad line`, and then `fares:2: unknown key: fir`, say
+    return 1
+  }
+
+  rates = builder.finish() catch problems {
+    Console.print("{problems}")  // The gaps and conflicts
+    return 1
+  }
+
+  Console.print("{rates.get((:fri, 9))}")  // 400
+  Console.print(rates.to_table(rate => "{rate}"))  // (mon, 0) = 250, and 167 more lines
+  0
+}
+```
+A **pattern** is a label in which:
+- `*` stands for the whole key, or for any part at any depth.
+- `mon..fri` stands for both ends and every key between them, by position. A range can replace any
+  part that isn't a pair, an alternative or an optional key. It can't run backward. Three dots in a
+  row are refused outside quotes, so write `1. .. 5` if the first key is `1.`.
+
+**Reading.** Lines end in LF or CRLF, and are counted from 1. Spaces and tabs around a line are
+ignored, and empty lines and those that begin with `#` are skipped. Any other is `pattern = value`,
+and is a slice with the source `name:line`. Its time depends on the keys that it names, and not on
+the size of the composed domain.
+
+The value is all that follows the first `=` outside quotes, without the spaces and tabs around it,
+so a `#` there doesn't begin a comment. It can't be left out. If it begins with a double quote, it
+must be one quoted text, with a label's escapes, and your closure gets it unquoted.
+
+If any line is bad, nothing is assigned. The failure has a `BadLine { number, fault }` for each, in
+order, and prints as a total and a line for each. A fault in the pattern wins over one in the value.
+
+| `LineFault` | What it holds |
+|-|-|
+| `:bad_form(line)` | The line. In a `PatternFault`, it's the pattern |
+| `:unknown_key(word)` | The word, as it was written |
+| `:backward_range(range)` | The range |
+| `:refused_value(text, failure)` | What your closure was given, and its failure. A `PatternFault` lacks this case |
+
+A byte order mark isn't dropped, since a listed key may begin with one. If your files may have one,
+read `text.trim_prefix("\u{feff}")`.
+
+**Writing.** `to_table` gives a line `label = value` for each key, in order of position. A value is
+quoted as a listed label would be. A new builder that reads the text finishes as the same map, if
+the values read back, in any domain whose labels are promised to differ.
+
+**Your own domain's** keys are found by their labels, with these limits.
+- A label that two keys share is an unknown key.
+- A label that would need quotes if it were listed is refused, and is never read as another key. So
+  if one of your keys is labeled `*`, a `*` for that part is refused too. A line that begins with
+  `#` is still a comment. A wider pattern, such as a range, can reach any of these keys.
+- A call that comes to your domain in a label or a pattern asks each of its keys for its label. That
+  happens once for a whole table, but again for each `key_from_label` or `from_pattern`.
 
 ## What's proved
 ### Domains
@@ -154,12 +231,21 @@ These hold for any domain that's one to one, whatever its size.
   conflicts. It adds one, with both sources, for each key whose first value differs from the new
   one, in order of position, and adds no others.
 - Every key is in a set or its complement, and never both. The calls that make, change or list a
-  set give exactly the right keys, and `is_empty` and `has_all` give the right answer.
+  set give exactly the right keys, but for `from_pattern`, and `is_empty` and `has_all` give the
+  right answer.
 - `matching` succeeds only if its test does at every key. If it fails, that's with the test's
   failure at the first key that has one.
 - Two maps or two sets are equal exactly when no key tells them apart.
 - No call panics, unless its closure or the domain's own members do. Those members don't in pairs,
-  alternatives, optional keys or `Listed`. This leaves out printing, and running out of memory.
+  alternatives, optional keys or `Listed`. This leaves out printing, reading labels and patterns,
+  reading and writing tables, and running out of memory.
+
+### Tables
+- A reading that fails leaves the builder as it was. It lists at least one line, in rising order,
+  and none twice.
+- No reading changes a key's first assignment, or forgets a conflict.
+- A reading that succeeds fills just the missing keys that its lines were read as naming. Working
+  out which keys a pattern names, and which lines are bad, is only tested.
 
 ### Where the proofs stop
 - They're about closures that have no effects. The proof of `each`, and those that a call can't
@@ -176,6 +262,10 @@ keys in a plain variant, `Bool` or `Below`. So is the rest of printing: a report
 how maps and sets show their labels, and exactly which texts are quoted and which characters are
 escaped. Maps, sets and builders are also compared with plain models on generated steps, and run on
 70,001 keys.
+
+Also only tested: that a label leads to its key, the values, sources and conflicts that a reading
+gives, what `to_table` writes, and that it reads back. Every pattern of three nested domains is
+compared with a plain model. test/large_tables.sh reads a million lines against the clock.
 
 Checked at run time: that a number given to `Below<n>(…)`, or to the trait's own `K.key_at`, is in
 range. For a number from outside, use `Below<n>.of` or `key_at<K>`, which return none if it isn't.
