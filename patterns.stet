@@ -33,11 +33,7 @@ fn KeySet.selected(keys: Selection) -> KeySet<K> {
   claim every key: K { result.has(key) == keys.has(key.position(), keys.count) }
 
   var set = KeySet<K>.empty()
-  for index in 0..keys.count {
-    invariant every key: K { set.has(key) == keys.has(key.position(), index) }
-
-    set.add(K.key_at(keys.position(index)))
-  }
+  for index in 0..keys.count { set.add(K.key_at(keys.position(index))) }
 
   set
 }

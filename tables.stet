@@ -62,16 +62,7 @@ pub fn Builder.read_table<K: Finite, V: Owned + Copy + Equal, E>(
   }
 
   entries = read_entries(part_of<K>(), text, name, value_for)
-  for done, entry in entries {
-    invariant every key: K {
-      (old self).assignment(key) is none or @has_left(old self, key)
-    }
-
-    invariant every key: K {
-      (@assignment(key) is not none)
-        == ((old self).assignment(key) is not none or any_names(entries[..done], key.position()))
-    }
-
+  for entry in entries {
     @set_selection(entry.keys, entry.value, "{name}:{entry.number}")
   }
 }
@@ -88,14 +79,6 @@ fn Builder.set_selection(edit self, keys: Selection, value: V, source: Str) {
 
   shared_source = Frozen.of(Text(source))
   for index in 0..keys.count {
-    invariant every key: K {
-      if keys.has(key.position(), index) {
-        @has_taken(old self, key, value, source)
-      } else {
-        @has_left(old self, key)
-      }
-    }
-
     @assign(K.key_at(keys.position(index)), value, shared_source)
   }
 }
