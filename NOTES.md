@@ -53,8 +53,8 @@
 - A label is read as it prints, but for spaces and tabs around its parts and brackets, and needless
   quotes around a listed value. So `02`, `Mon`, `"mon"` for a variant and `"\x41"` for a listed `A`
   name no key.
-- A label that two keys share is an unknown key, in a list as in a user's own domain. So is an own
-  label that would need quotes if it were listed.
+- A label that two keys share is an unknown key, in a list as in a user's own domain. An own
+  label that would need quotes if it were listed is refused, unless it makes its line a comment.
 - In a pattern, `*` stands for any part, and `a..b` for the keys from a to b by position, in a part
   that isn't a pair, an alternative or an optional key. A backward range is refused.
 - A lone word that names no key is an unknown key, even where a pair belongs. Any other misshapen

@@ -197,7 +197,7 @@ the values read back, in any domain whose labels are promised to differ.
 - A label that two keys share is an unknown key.
 - A label that would need quotes if it were listed is refused, and is never read as another key. So
   if one of your keys is labeled `*`, a `*` for that part is refused too. A line that begins with
-  `#` is still a comment. A wider pattern, such as a range, can reach any of these keys.
+  `#` is still a comment. A range or a wider `*` includes such keys like any others.
 - A call that comes to your domain in a label or a pattern asks each of its keys for its label. That
   happens once for a whole table, but again for each `key_from_label` or `from_pattern`.
 
