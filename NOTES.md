@@ -1,15 +1,17 @@
 # Notes
 
 ## Open questions about the spec
-- What should `*` or `a..b` mean where a user's own domain has a key with just that label? The
-  ticket makes it a pattern, and also says that such a label is never read as another key. For now
-  it's an unknown key there, since a refusal can't assign the wrong keys.
+- Should an exception also clear a conflict that the lower builder has at that key? The ticket says
+  that it replaces "whatever the lower one gave that key", but doesn't mention such conflicts, and
+  rule 5 says that every conflict is reported. So the conflict stays, and the result can't finish
+  until the lower table is mended.
 
 ## What must always hold
 1. Every key has its own position in the array, and every position has a key, however the domain
    was composed.
 2. A lookup never misses. It finds the value that was given to that key, and never another key's.
-3. A builder finishes exactly when every key has a value and no two sources disagree.
+3. A builder finishes exactly when every key has a value and no two sources disagree. An upper
+   layer that replaces a lower one's value doesn't count as disagreeing with it.
 4. An incomplete builder reports every key that's missing, once, and no other.
 5. Every conflict is reported, with both of its sources.
 6. Every key is in a set or in its complement, and never in both.
@@ -24,6 +26,9 @@
 11. A line of a table assigns exactly the keys that its pattern names, and a text with a bad line
     assigns nothing.
 12. A key's label is never read as another key, even in a user's own domain.
+13. Where builders are laid over one another, each key has the value and source from the topmost
+    layer that gave it a value.
+14. A key is missing there exactly when no layer gave it a value.
 
 ## Other rules
 - A domain's keys are fixed when the program is built. Values may come from anywhere.
@@ -34,10 +39,16 @@
 - A source that gives one key two values conflicts with itself.
 - A conflict can't be withdrawn. To try an assignment out, make it on a copy of the builder.
 - A conflict at one key of a slice doesn't keep the slice's other keys from being set.
+- Only laying one builder over another overrides a value. That gives a new, ordinary builder, and
+  leaves both as they were. The upper source wins even if the values are equal, and later
+  assignments are compared with the value that won.
+- That builder has the lower one's conflicts and then the upper one's, each with the sources that it
+  had. A conflict that both have, as two copies of one builder would, is listed for each.
 - `finish` leaves the builder as it was, so gaps can be filled after it fails.
 - A printed report begins with both totals, in plain digits, as in `1 conflict, 1440 missing keys`.
-  A key with two conflicts counts twice. The conflicts come next, in the order that they arose, and
-  then the missing keys, in order of position. It names keys and sources, but not values.
+  A key with two conflicts counts twice. The conflicts come next, in the order that they arose but
+  with a lower layer's first, and then the missing keys, in order of position. It names keys and
+  sources, but not values.
 - In a printed report or conflict, a character that's unsafe to print, in a source or in a user's
   own label, is written as its bytes, such as `\x0a`. Backslashes there are left as they are.
 - A listed key's label is in double quotes if its value's printed text is empty, begins or ends with
@@ -55,6 +66,7 @@
   name no key.
 - A label that two keys share is an unknown key, in a list as in a user's own domain. An own
   label that would need quotes if it were listed is refused, unless it makes its line a comment.
+  So where a user's own key is labelled `*` or `a..b`, that text is an unknown key, not a pattern.
 - In a pattern, `*` stands for any part, and `a..b` for the keys from a to b by position, in a part
   that isn't a pair, an alternative or an optional key. A backward range is refused.
 - A lone word that names no key is an unknown key, even where a pair belongs. Any other misshapen
