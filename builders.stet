@@ -8,11 +8,12 @@ part of totalmap
 // A value, and the caller's name for where it came from, such as "rates.csv:12".
 pub data Assignment<V: Owned> { value: V, source: Text }
 
-// Two sources gave one key different values. `earlier` is the first assignment that the key had.
+// Two sources gave one key different values. `earlier` is the assignment that the key had when
+// `later` came.
 pub data Conflict<K: Finite, V: Owned> { key: K, earlier: Assignment<V>, later: Assignment<V> }
 
 // Why a builder can't finish. The missing keys are in order of position, and the conflicts are in
-// the order that they arose.
+// the order that they arose, but with a lower layer's first.
 pub data Unfinished<K: Finite, V: Owned> { missing: List<K>, conflicts: List<Conflict<K, V>> }
 
 // The values are left out, so that a builder's failure can be printed whatever it holds.
@@ -52,17 +53,18 @@ pub type Builder<K: Finite, V: Owned + Copy + Equal> {
   slots: TotalMap<K, Slot<V>?>,
   pub readonly conflicts: List<Conflict<K, V>>,
 }
-  // No conflict is made up: each has the key's own first assignment, and a value that differs.
+  // No conflict is made up: each is about a key that was assigned, and has two values that differ.
   claim every conflict in @conflicts {
-    @slots.get(conflict.key) is some(slot)
-      and identical(slot.assignment(), conflict.earlier)
-      and conflict.earlier.value != conflict.later.value
+    @slots.get(conflict.key) is not none and conflict.earlier.value != conflict.later.value
   }
-  // No method forgets a conflict. `set_row` and `set_column` aren't methods, so they claim that for
-  // themselves.
+  // No method forgets a conflict, and each that it adds has the key's own assignment. `set_row` and
+  // `set_column` aren't methods, so they claim that for themselves.
   claim every method {
     @conflicts.size >= old @conflicts.size
       and identical(@conflicts[..old @conflicts.size], old @conflicts)
+      and every conflict in @conflicts[old @conflicts.size..] {
+        identical(@assignment(conflict.key), some(conflict.earlier))
+      }
   }
 
 pub fn Builder.new() -> Builder<K, V> {
@@ -72,7 +74,8 @@ pub fn Builder.new() -> Builder<K, V> {
   Builder { slots: TotalMap<K, Slot<V>?>.filled(none), conflicts: [] }
 }
 
-// Returns the first assignment that a key was given, or none if it's still missing.
+// Returns the first assignment that a key was given, or none if it's still missing. Where there are
+// layers, that's in the topmost one that gave it a value.
 pub fn Builder.assignment(self, key: K) -> Assignment<V>? { (try @slots.get(key)).assignment() }
 
 // Assigns one key. If it has a different value already, that's a conflict.
@@ -98,6 +101,15 @@ fn Builder.assign(edit self, key: K, value: V, source: Frozen<Text>) {
       later = Assignment { value, source: source.value }
       @conflicts.push(Conflict { key, earlier: slot.assignment(), later })
     }
+  }
+}
+
+// Returns a new builder in which this one's assignments replace the lower one's, without conflict.
+// It keeps the conflicts that either had, even at a key whose value is replaced.
+pub fn Builder.laid_over(self, lower: Builder<K, V>) -> Builder<K, V> {
+  Builder {
+    slots: @slots.map((key, slot) => slot else lower.slots.get(key)),
+    conflicts: lower.conflicts + @conflicts,
   }
 }
 
