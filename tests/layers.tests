@@ -1,7 +1,7 @@
 // Laying one builder over another.
 
-import totalmap { Assignment, Below, Builder, Conflict, KeySet, all_keys }
-import ./samples { Weekday }
+import totalmap { Assignment, Below, Builder, Conflict, KeySet, Unfinished, all_keys }
+import ./samples { Day, Weekday }
 
 type Class = adult | child | staff
 type Visit = (Weekday, (Class, Below<24>))
@@ -122,4 +122,69 @@ test "none and NaN win like any other values" {
 test "layers with no keys finish at once" {
   empty = Builder<Below<0>, Int>.new()
   expect empty.laid_over(empty).finish().values().is_empty()
+}
+
+// Each step acts on a stack of builders, so the layers may be grouped in any way, and a result may
+// take more entries before it's laid over or under another.
+type Step = start_layer | copy_layer | entry(Day, Bool) | slice(List<Day>, Bool) | lay_over
+
+// Laying a builder over its own copy doubles its conflicts, so a long run would have too many.
+type Steps = List<Step> where it.size <= 32
+
+// The model, which uses none of the package's functions.
+type Layer {
+  winners: Map<Day, Assignment<Bool>> = Map(),
+  conflicts: List<Conflict<Day, Bool>> = [],
+}
+
+fn Layer.give(edit self, days: [Day], later: Assignment<Bool>) {
+  for key in Day.all.filter(day => days.has(day)) {
+    earlier = @winners.get_or_insert(key, later)
+    if earlier.value != later.value { @conflicts.push(Conflict { key, earlier, later }) }
+  }
+}
+
+fn Layer.cover_with(edit self, upper: Layer) {
+  for key, winner in upper.winners { @winners[key] = winner }
+  @conflicts.extend(upper.conflicts)
+}
+
+fn expect_like(builder: Builder<Day, Bool>, model: Layer) {
+  for day in Day.all { expect builder.assignment(day) == model.winners.get(day) }
+  missing = Day.all.filter(day => not model.winners.has(day))
+  if missing.is_empty() and model.conflicts.is_empty() {
+    map = builder.finish()
+    for day, winner in model.winners { expect map.get(day) == winner.value }
+  } else {
+    expect builder.finish() fails report
+      and report == Unfinished { missing, conflicts: model.conflicts }
+  }
+}
+
+test "layers agree with a plain record of who assigned what" (steps: Steps) {
+  var builder = Builder<Day, Bool>.new(), model = Layer {}
+  var below = List<(Builder<Day, Bool>, Layer)>()
+  for index, step in steps {
+    source = "step {index}"
+    match step {
+      :start_layer =>
+        below.push((replace(edit builder, Builder<Day, Bool>.new()), replace(edit model, Layer {})))
+      :copy_layer => below.push((builder, model))
+      :entry(day, value) => {
+        builder.set(day, value, source)
+        model.give([day], Assignment { value, source })
+      }
+      :slice(days, value) => {
+        builder.set_slice(KeySet.of(days), value, source)
+        model.give(days, Assignment { value, source })
+      }
+      :lay_over => if below.pop() is some((lower, lower_model)) {
+        builder = builder.laid_over(lower)
+        upper_model = replace(edit model, lower_model)
+        model.cover_with(upper_model)
+      }
+    }
+
+    expect_like(builder, model)
+  }
 }
