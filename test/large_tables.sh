@@ -1,5 +1,6 @@
 #!/bin/sh
-# Reads large tables in a built program. Each reading must take less than ten seconds.
+# Reads large tables in a built program, and lays them over one another. Each job must take less
+# than ten seconds.
 set -eu
 
 mkdir -p tmp
@@ -70,12 +71,35 @@ fn bad_lines() {
   report("bad lines", start)
 }
 
+fn grid_from(text: Str, name: Str) -> Builder<Grid, Int> {
+  var builder = Builder<Grid, Int>.new()
+  builder.read_table(text, name, whole_number)
+  builder
+}
+
+fn layers() {
+  start = Clock.monotonic()
+  builder = grid_from("(0..499, *) = 2", "upper").laid_over(grid_from("* = 1", "lower"))
+  map = builder.finish() catch _ { panic("the builder should finish") }
+  if map.values().sum() != 1_500_000 { panic("the upper half should have the upper value") }
+  report("layers", start)
+}
+
+fn layers_with_conflicts() {
+  start = Clock.monotonic()
+  builder = grid_from("* = 3\n* = 4", "upper").laid_over(grid_from("* = 1\n* = 2", "lower"))
+  if builder.conflicts.size != 2_000_000 { panic("each layer's conflicts should be kept") }
+  report("layers with conflicts", start)
+}
+
 fn main() {
   round_trip<Grid>("a million pairs")
   round_trip<(Listed<Codes>, Below<50>)>("a long list")
   round_trip<(Below<5>, Serial)>("a user's own domain")
   short_texts()
   bad_lines()
+  layers()
+  layers_with_conflicts()
 }
 END
 
