@@ -49,7 +49,7 @@ fn call_builder<A: Finite, B: Finite, V: Owned + Copy + Equal>(key: (A, B), valu
   builder.set(key.0, value, "")
   builder.set_slice(builder.missing(), value, "")
   builder.read_table("", "", _ => value) catch _ {}
-  _ = builder.finish() catch _ {}
+  _ = builder.laid_over(builder).finish() catch _ {}
 
   var grid = Builder<(A, B), V>.new()
   set_row(edit grid, key.0, TotalMap.filled(value), "")

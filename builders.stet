@@ -107,6 +107,12 @@ fn Builder.assign(edit self, key: K, value: V, source: Frozen<Text>) {
 // Returns a new builder in which this one's assignments replace the lower one's, without conflict.
 // It keeps the conflicts that either had, even at a key whose value is replaced.
 pub fn Builder.laid_over(self, lower: Builder<K, V>) -> Builder<K, V> {
+  claim every key: K {
+    if @assignment(key) is none { result.has_left(lower, key) } else { result.has_left(self, key) }
+  }
+
+  claim identical(result.conflicts, lower.conflicts + @conflicts)
+
   Builder {
     slots: @slots.map((key, slot) => slot else lower.slots.get(key)),
     conflicts: lower.conflicts + @conflicts,

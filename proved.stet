@@ -121,6 +121,47 @@ pub fn cover<K: Finite>(edit builder: Builder<K, Int>, keys: KeySet<K>) -> Bool 
   builder.missing().is_empty()
 }
 
+// No lower value or source shows through an upper one, whichever two are laid together first.
+pub fn stack<K: Finite>(
+  top: Builder<K, Int>,
+  middle: Builder<K, Int>,
+  bottom: Builder<K, Int>,
+  is_top_first: Bool,
+) -> Builder<K, Int> {
+  claim every key: K {
+    result.assignment(key)
+      == (top.assignment(key) else middle.assignment(key) else bottom.assignment(key))
+  }
+
+  if is_top_first {
+    top.laid_over(middle).laid_over(bottom)
+  } else {
+    top.laid_over(middle.laid_over(bottom))
+  }
+}
+
+// A layer neither opens a gap nor hides one.
+pub fn gaps_in_layers<K: Finite>(upper: Builder<K, Int>, lower: Builder<K, Int>) -> KeySet<K> {
+  claim every key: K {
+    result.has(key) == (upper.assignment(key) is none and lower.assignment(key) is none)
+  }
+
+  upper.laid_over(lower).missing()
+}
+
+// Exceptions never spoil a sound table, and never let a layer that contradicts itself yield a map.
+pub fn make_exceptions<K: Finite>(
+  base: Builder<K, Int>,
+  exceptions: Builder<K, Int>,
+) -> TotalMap<K, Int> {
+  claim if base.finish() returns _ and exceptions.conflicts.is_empty() { succeeds }
+  claim every conflict in base.conflicts + exceptions.conflicts {
+    fails report and report.conflicts.has(conflict)
+  }
+
+  exceptions.laid_over(base).finish()
+}
+
 // Adding an axis up loses no amount and counts none twice, however long the axis is.
 pub fn add_up<A: Finite, B: Finite>(map: TotalMap<(A, B), Int>, second: B) -> Int {
   claim if fix_second(map, second) returns column { result == column.values().sum() }
@@ -282,10 +323,16 @@ pub fn try_set<K: Finite>(edit set: KeySet<K>, other: KeySet<K>, keys: [K], key:
   if keys.is_empty() { set.add(key) } else { set.remove(key) }
 }
 
-pub fn try_builder<K: Finite>(edit builder: Builder<K, Int>, keys: KeySet<K>, key: K, value: Int) {
+pub fn try_builder<K: Finite>(
+  edit builder: Builder<K, Int>,
+  other: Builder<K, Int>,
+  keys: KeySet<K>,
+  key: K,
+  value: Int,
+) {
   claim never panics
 
-  _ = Builder<K, Int>.new()
+  _ = (Builder<K, Int>.new(), builder.laid_over(other))
   _ = builder.finish() catch _ {}
   builder.set_slice(keys, value, "slice")
   builder.set(key, value, "entry")
