@@ -5,6 +5,8 @@
   that it replaces "whatever the lower one gave that key", but doesn't mention such conflicts, and
   rule 5 says that every conflict is reported. So the conflict stays, and the result can't finish
   until the lower table is mended.
+- Should a conflict that both layers have be listed just once? For now it's listed for each, since
+  two copies of one conflict can't be told from two that arose separately and look alike.
 
 ## What must always hold
 1. Every key has its own position in the array, and every position has a key, however the domain
@@ -43,7 +45,7 @@
   leaves both as they were. The upper source wins even if the values are equal, and later
   assignments are compared with the value that won.
 - That builder has the lower one's conflicts and then the upper one's, each with the sources that it
-  had. A conflict that both have, as two copies of one builder would, is listed for each.
+  had.
 - `finish` leaves the builder as it was, so gaps can be filled after it fails.
 - A printed report begins with both totals, in plain digits, as in `1 conflict, 1440 missing keys`.
   A key with two conflicts counts twice. The conflicts come next, in the order that they arose but

@@ -91,11 +91,13 @@ For any other reshaping, use `filled_by` with a closure that looks up the old ma
 | `set_slice(keys, value, source)` | Give one value to a `KeySet`. Pass `missing()` to fill the gaps |
 | `set_row(edit builder, a, row, source)`, `set_column(…)` | Assign a row or a column from a map |
 | `read_table(text, name, text => …)` | Assign each line of a table, or fail with `BadLines { name, lines }` |
+| `laid_over(lower)` | Make a new builder, in which this one's values replace the lower one's |
 | `missing()`, `conflicts`, `assignment(key)` | See how far it has got |
 | `finish()` | Return the map, or fail with `Unfinished { missing, conflicts }` |
 
 Sources may overlap where their values are equal. Where they differ, the `Conflict` has the key, and
-the value and source of both its first assignment and the later one.
+the value and source of both its first assignment and the later one. To let one source win instead,
+see [Exceptions](#exceptions).
 
 A printed report begins with its totals, such as `1 conflict, 144 missing keys`. Then it has a line
 for each conflict, and one for each missing key. To see all of it, catch it and use `Console.print`.
@@ -201,6 +203,45 @@ the values read back, in any domain whose labels are promised to differ.
 - A call that comes to your domain in a label or a pattern asks each of its keys for its label. That
   happens once for a whole table, but again for each `key_from_label` or `from_pattern`.
 
+## Exceptions
+The lines of a table never override one another. So read the general rates into one builder and the
+exceptions into another, and lay that over the first.
+
+```stet
+import me/totalmap { Builder, fix_first }
+
+type Day = mon | tue | wed | thu | fri | sat | sun
+type Class = adult | child | staff
+
+const general_rates = """
+  (mon..fri, *) = 400
+  (sat..sun, *) = 700
+  """
+
+const special_rates = """
+  (*, staff) = 0
+  (sun, child) = 200
+  """
+
+fn main() {
+  var base = Builder<(Day, Class), Int>.new(), exceptions = Builder<(Day, Class), Int>.new()
+  base.read_table(general_rates, "base", text => text.parse_int())
+  exceptions.read_table(special_rates, "exceptions", text => text.parse_int())
+
+  rates = exceptions.laid_over(base).finish()
+  Console.print("{fix_first(rates, :mon)}")  // {adult: 400, child: 400, staff: 0}
+  Console.print("{fix_first(rates, :sun)}")  // {adult: 700, child: 200, staff: 0}
+}
+```
+- A key has the upper builder's value and source if it has any there, even if the two values are
+  equal. Otherwise it has the lower one's. It's missing if neither gave it a value.
+- Both builders are left as they were, so one base can serve several sets of exceptions.
+- The result is an ordinary builder. It can be laid over or under another, and any later entry,
+  slice or table is compared with the value that won.
+- It has the lower builder's conflicts, and then the upper one's. So a base that contradicts itself
+  has to be mended, even at a key that an exception covers. A builder that's in two layers has its
+  conflicts listed twice.
+
 ## What's proved
 ### Domains
 - Keys and positions correspond one to one in pairs, alternatives and optional keys, for any parts
@@ -225,11 +266,15 @@ These hold for any domain that's one to one, whatever its size.
 - A fold that succeeds gives what comes of combining `start` with every key of the axis and its
   value, once each and in order.
 - A builder finishes exactly when no key is missing and it has no conflict, and then each key has
-  the value that it was first given. Otherwise it reports exactly the missing keys, once each, and
-  all its conflicts.
+  the value that it was first given, in the topmost layer that gave it one. Otherwise it reports
+  exactly the missing keys, once each, and all its conflicts.
 - An entry, a slice, a row or a column assigns its own keys and no others. It keeps all the earlier
   conflicts. It adds one, with both sources, for each key whose first value differs from the new
   one, in order of position, and adds no others.
+- Laying one builder over another gives each key the upper one's value and source, or else the lower
+  one's, and leaves it missing exactly when neither has one. Three layers give each key the same,
+  whichever two are laid together first. The conflicts are just the lower one's and then the upper
+  one's.
 - Every key is in a set or its complement, and never both. The calls that make, change or list a
   set give exactly the right keys, but for `from_pattern`, and `is_empty` and `has_all` give the
   right answer.
@@ -265,7 +310,8 @@ escaped. Maps, sets and builders are also compared with plain models on generate
 
 Also only tested: that a label leads to its key, the values, sources and conflicts that a reading
 gives, what `to_table` writes, and that it reads back. Every pattern of three nested domains is
-compared with a plain model. test/large_tables.sh reads a million lines against the clock.
+compared with a plain model, and so are layers, on generated steps. test/large_tables.sh reads a
+million lines, and lays a million keys over one another, against the clock.
 
 Checked at run time: that a number given to `Below<n>(…)`, or to the trait's own `K.key_at`, is in
 range. For a number from outside, use `Below<n>.of` or `key_at<K>`, which return none if it isn't.
