@@ -244,18 +244,20 @@ fn main() {
 
 ## What's proved
 ### Domains
-- Keys and positions correspond one to one in pairs, alternatives and optional keys, for any parts
-  in which they do. So they do in `Bool`, and in `Listed` for any list. For plain variants and
-  `Below`, that's proved only for a few of each, up to seven cases and five billion numbers.
-- Pairs, alternatives and optional keys are in the order that the table above gives.
+- Keys and positions correspond one to one in `Bool` and in any `Listed`. They also do in pairs,
+  alternatives and optional keys, whenever they do in the parts.
+- Pairs, alternatives and optional keys are in the order given under [Domains](#domains).
 - `all_keys`, `position_of` and `key_at` agree with a domain's positions.
-- The check on a list fails exactly when a value is repeated, and no list can be a domain without
-  passing it. `of` finds a key exactly when the value is listed, and `item` gives that value back.
-- A listed value's label shows where it ends and which text it stands for, whatever that text is.
-- No two keys have the same label in `Bool`, in any list whose values print differently, or in
-  pairs, alternatives and optional keys made of such domains, to any depth. That plain variants and
-  `Below` can be among the parts, and that listed texts and Ints print differently, is proved for
-  just one domain of each.
+- A list is refused as a domain exactly when a value is repeated. `of` finds a key exactly when the
+  value is listed, and `item` gives that value back.
+- Quoting a text for a label loses none of it, and leaves no doubt where it ends. That a listed
+  key's label is made from its own value's text is only tested.
+- No two keys have the same label in `Bool`, in a list whose values print differently, or in pairs,
+  alternatives and optional keys made of such domains, to any depth.
+
+Some domains are proved only by example. A few plain variants and `Below`s are proved one to one, up
+to seven cases and five billion numbers. Labels are proved to differ for one plain variant, one
+`Below`, one list of texts and one list of Ints.
 
 ### Maps, builders and sets
 These hold for any domain that's one to one, whatever its size.
@@ -263,58 +265,63 @@ These hold for any domain that's one to one, whatever its size.
   write through `get`, leaves the other keys alone. `values` has each value at its key's position.
 - `each` visits every key once, in order, with its own value.
 - Fixing a part or swapping the parts keeps each value with its key.
-- A fold that succeeds gives what comes of combining `start` with every key of the axis and its
-  value, once each and in order.
-- A builder finishes exactly when no key is missing and it has no conflict, and then each key has
-  the value that it was first given, in the topmost layer that gave it one. Otherwise it reports
-  exactly the missing keys, once each, and all its conflicts.
-- An entry, a slice, a row or a column assigns its own keys and no others. It keeps all the earlier
-  conflicts. It adds one, with both sources, for each key whose first value differs from the new
-  one, in order of position, and adds no others.
+- A fold that succeeds has begun with `start`, and combined every key of the axis and its value,
+  once each and in order.
+- A builder finishes exactly when no key is missing and it has no conflict. Each key then has the
+  first value that it was given, in the topmost layer that gave it one. Otherwise the builder
+  reports exactly the missing keys, once each, and all its conflicts.
+- An entry, a slice, a row or a column assigns its own keys and no others, and keeps all the earlier
+  conflicts. It adds a conflict for just those keys that already have a different value, in order of
+  position and with both sources.
 - Laying one builder over another gives each key the upper one's value and source, or else the lower
-  one's, and leaves it missing exactly when neither has one. Three layers give each key the same,
-  whichever two are laid together first. The conflicts are just the lower one's and then the upper
-  one's.
+  one's. A key is missing exactly when neither has a value for it. With three layers, that's the
+  same whichever two are laid together first. The conflicts are just the lower one's and then the
+  upper one's.
 - Every key is in a set or its complement, and never both. The calls that make, change or list a
-  set give exactly the right keys, but for `from_pattern`, and `is_empty` and `has_all` give the
-  right answer.
-- `matching` succeeds only if its test does at every key. If it fails, that's with the test's
-  failure at the first key that has one.
+  set give exactly the right keys, and `is_empty` and `has_all` give the right answer. This doesn't
+  cover `from_pattern`.
+- `matching` succeeds only if its test does at every key. Otherwise it passes on the test's first
+  failure.
 - Two maps or two sets are equal exactly when no key tells them apart.
-- No call panics, unless its closure or the domain's own members do. Those members don't in pairs,
-  alternatives, optional keys or `Listed`. This leaves out printing, reading labels and patterns,
-  reading and writing tables, and running out of memory.
+- No call panics, unless your closure or the domain's `Finite` code does. That code doesn't in
+  pairs, alternatives, optional keys or `Listed`. This doesn't cover printing, reading labels and
+  patterns, reading and writing tables, or running out of memory.
 
 ### Tables
 - A reading that fails leaves the builder as it was. It lists at least one line, in rising order,
   and none twice.
-- No reading changes a key's first assignment, or forgets a conflict.
-- A reading that succeeds fills just the missing keys that its lines were read as naming. Working
-  out which keys a pattern names, and which lines are bad, is only tested.
+- No reading changes a value or a source that a key already has, or forgets a conflict.
+- Once a table's lines have been turned into sets of keys, every key in those sets gets a value,
+  and no other missing key does.
+
+It isn't proved that a table is read correctly. These are only tested:
+- that no line is skipped, other than empty lines and comments;
+- which lines are bad, and which keys a label or a pattern names;
+- that each key gets its own line's value and source, and that lines which disagree give a conflict;
+- what `to_table` writes, and that it reads back.
 
 ### Where the proofs stop
 - They're about closures that have no effects. The proof of `each`, and those that a call can't
   panic, use just one simple closure for each call.
 - The values in them are Ints, and for the builder, floats too. Other types run the same code.
 - They take the claims of Stet's own `bitset` and std as given.
-- `stet prove --list-claims` says "at a sample type" of a proof for any domain: that type is one of
-  which only `Finite`'s claims are known. any_domain.stet is what asks for those proofs.
+- In `stet prove --list-claims`, "at a sample type" means for any domain. any_domain.stet asks for
+  those proofs.
 
-### What isn't proved
-Only tested: that a map or a fold passes on its closure's first failure, that no closure is called
-after it has failed, that `matching` tries each key just once, a set's `count`, and the order of the
-keys in a plain variant, `Bool` or `Below`. So is the rest of printing: a report's totals and lines,
-how maps and sets show their labels, and exactly which texts are quoted and which characters are
-escaped. Maps, sets and builders are also compared with plain models on generated steps, and run on
-70,001 keys.
-
-Also only tested: that a label leads to its key, the values, sources and conflicts that a reading
-gives, what `to_table` writes, and that it reads back. Every pattern of three nested domains is
-compared with a plain model, and so are layers, on generated steps. test/large_tables.sh reads a
-million lines, and lays a million keys over one another, against the clock.
+### What else isn't proved
+Only tested:
+- that a map or a fold passes on its closure's first failure, and calls it no more after that;
+- that `matching` tries each key just once, and stops at a failure;
+- a set's `count`;
+- the order of the keys in a plain variant, `Bool` or `Below`;
+- the rest of printing: a report's totals and lines, how maps and sets show their labels, and
+  exactly which texts are quoted and which characters are escaped.
 
 Checked at run time: that a number given to `Below<n>(…)`, or to the trait's own `K.key_at`, is in
 range. For a number from outside, use `Below<n>.of` or `key_at<K>`, which return none if it isn't.
 
-test/builds.sh tests that the build stops when a list fails its check, or when a domain has more
+The tests compare maps, sets, builders and layers with plain models on generated steps, and do the
+same for every pattern of three nested domains. They run maps, sets and builders on 70,001 keys.
+test/large_tables.sh times reading a million lines, and laying a million keys over one another.
+test/builds.sh tests that the build stops when a list repeats a value, or when a domain has more
 keys than a `Size` can count. It also tries a plain variant of 300 cases.
