@@ -72,3 +72,72 @@ These follow README.md and NOTES.md, but could hurt a user. Each was seen.
    `stet run` gives every key the first one's value. `stet prove` does refuse it.
 
 The two open questions in NOTES.md, about a layer's own conflicts, behave as described there.
+
+## 2027-01-07, at 250ad59
+A second review of the same code, looking where the first didn't. One small bug was found. It's
+close to the one above, which isn't fixed yet.
+
+### What was tried
+All of it ran in a separate project that had added the package, or in a scratch copy.
+- The package's 122 tests, built as JavaScript and as Wasm, and a user's test, proof and release.
+- Variants with their own `label`, `position`, printing or `Finite` line, variants of 4,000 cases,
+  domains nested 25 deep, and lists of durations, cases, lists and 128-bit numbers.
+- All 1,111 own labels of up to three characters, from `a`, blanks and a table's punctuation: alone,
+  optional, in either part of a pair, and at either end of a range.
+- Tables as the values of a table, the same table twice, and a table cut short at every byte.
+- A map read in a constant, one base shared by several cores, sets as values, and a builder given
+  its own conflict's value and source.
+- Times for folds that collect 500,000 values, a million slices of one key, and 100 KB labels.
+
+### Bug: an own label that ends in a blank is read as another key when it's an end of a range
+**Input.** An own domain in which one label is another with a space after it:
+```stet
+import me/totalmap { Below, Finite, KeySet }
+
+const sizes: List<Text> = ["S", "M", "L", "M "]
+
+data Fit { index: Below<4> }
+
+Fit is Finite {
+  key_count = 4
+  fn position(self) -> Size { @index.position() }
+  fn key_at(position: Size) -> Fit { Fit { index: Below<4>(position) } }
+  fn label(self) -> Text { sizes[@position()] }
+}
+
+fn main() { Console.print("{KeySet<Fit>.from_pattern("S..M ")}") }
+```
+**The right answer.** The pattern is refused as an unknown key, as `"M "` by itself is. README.md
+says that an own label that would need quotes "is refused, and is never read as another key", and so
+does rule 12 in NOTES.md.
+
+**What it did.** It read the last key's label as the key `M`, with no warning. A tab does the same.
+No `=` is involved, and it happens outside tables too, so a fix for the bug above could miss it.
+
+| The pattern | The set |
+|-|-|
+| `"S..M "` | `{S, M}`, though the range from `S` to that key has all four |
+| `"M ..M "` | `{M}` |
+| `"M ..L"` | `{M, L}`, though that range runs backward |
+
+The line `S..M  = 2`, laid over `* = 1`, finishes as `{S: 2, M: 2, L: 1, M : 1}`.
+
+### For the owner to decide
+Each was seen, and could hurt or puzzle a user. The numbers go on from the first review's.
+
+6. **A table that's cut short can give a wrong rate.** If `(sun, child) = 200` is the last line and
+   loses its end, it gives 20 or 2, and the map finishes. Exceptions that are cut between lines, or
+   to nothing, just leave the general rates. Should README.md warn of that, or a last line have to
+   end in LF, as those of `to_table` do?
+7. **A range of listed numbers goes by position, and not by size.** With the list
+   `[5, 10, 100, 20, 50]`, `10..50` includes 100. README.md does say "by position", but whoever
+   writes the table may never see the list. Should such a range be refused?
+8. **Conflicts take memory without a limit.** Eleven lines from `* = 0` to `* = 10`, over a million
+   keys, give ten million conflicts and take 1.1 GB. So each further line of about 7 bytes costs
+   about 100 MB, which matters if tables come from outside. Rule 5 asks for every conflict.
+9. **One function can't pass on the failures of two kinds of builder.** A `main` that finishes a
+   `Builder<Day, Int>` and a `Builder<Day, Text>`, each as in the README's first example, stops the
+   build with `type-shape`. One has to be caught. Nor can a constant hold a builder, such as a base
+   for exceptions, though it can hold a map or a set. README.md mentions neither.
+10. **A lone `some` has bad form** where an optional key belongs. NOTES.md says that a lone word
+    that names no key is an unknown key. It's refused either way.
