@@ -50,3 +50,13 @@ pub Level is Finite {
     if @position() == 0 { "low" } else { "high" }
   }
 }
+
+// A user's own domain, whose labels are a list's texts without any quotes.
+pub data Bare<L: KeyList> { key: Listed<L> }
+
+pub Bare<L> is Finite {
+  key_count = Listed<L>.key_count
+  fn position(self) -> Size { @key.position() }
+  fn key_at(position: Size) -> Self { Bare { key: Listed<L>.key_at(position) } }
+  fn label(self) -> Text { "{@key}" }
+}
