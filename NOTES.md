@@ -79,6 +79,7 @@
   else is wrong with it. Otherwise a fault in the pattern wins over one in the value.
 - Only LF and CRLF end a line, and only spaces and tabs are ignored. Any other CR, or a byte order
   mark, is part of its line.
+- A value that holds `=` must be quoted. Otherwise its line has bad form.
 - A quoted value may spell any character as bytes, with hex digits in either case. An escape other
   than `\"`, `\\` and `\xNN` has bad form.
 - The caller's way to read a value is called once for each line that has no other fault, in order,

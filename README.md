@@ -176,7 +176,9 @@ the size of the composed domain.
 
 The value is all that follows the first `=` outside quotes, without the spaces and tabs around it,
 so a `#` there doesn't begin a comment. It can't be left out. If it begins with a double quote, it
-must be one quoted text, with a label's escapes, and your closure gets it unquoted.
+must be one quoted text, with a label's escapes, and your closure gets it unquoted. A value that
+holds `=` must be quoted, or its line has bad form. So `<= = x` is refused, and doesn't give the key
+`<` a value. But `<= x` has only one `=`, and is about `<`.
 
 If any line is bad, nothing is assigned. The failure has a `BadLine { number, fault }` for each, in
 order, and prints as a total and a line for each. A fault in the pattern wins over one in the value.

@@ -142,10 +142,12 @@ fn read_line<V: Owned, E>(
   (keys, value)
 }
 
-// Returns none if the value is left out, or is badly quoted.
+// Returns none if the value is left out, or is badly quoted. One that holds `=` needs quotes, or
+// `<= = x` would give the key `<` a value.
 fn value_text(written: Str) -> Text? {
   value = written.trim_chars(blanks)
-  if value.is_empty() { none } else if value.starts_with("\"") { unquote(value) } else { value }
+  if value.starts_with("\"") { return unquote(value) }
+  if value.is_empty() or value.has('=') { none } else { value }
 }
 
 // Returns a line `label = value` for each key, in order. It stops if `text_for` fails.

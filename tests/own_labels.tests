@@ -85,5 +85,6 @@ test "it's still refused when someone has lined it up with others" {
 test "patterns and values that spell no such label are read as usual" {
   expect named_by<Own>("a..none").size == 3
   expect named_by<(Own, Bool)>("*").size == 58
-  expect assigned_by<Own>(each("a = b", "a = b c = d", "a=b")) == [Own.key_at(0)]
+  expect assigned_by<Own>(each("a = b", `a = "b c = d"`, "a=b")) == [Own.key_at(0)]
+  expect assigned_by<Own>("a = b c = d").is_empty()
 }

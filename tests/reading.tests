@@ -129,7 +129,11 @@ test "the caller is asked once for each line that has no other fault" {
 
 test "a value is all that follows the first = outside quotes" {
   var builder = Builder<Mark, Text>.new()
-  lines = [`"New York" = a = b # c`, `"a=b"=6" nail...`, `"#1" = ""`, "09:30 = \u{a0}"]
+  unquoted = `"New York" = a = b # c`
+  expect builder.read_table(unquoted, "marks", text => text) fails failure
+    and failure.lines.map(line => "{line.fault}") == ["bad form: {unquoted}"]
+
+  lines = [`"New York" = "a = b # c"`, `"a=b"=6" nail...`, `"#1" = ""`, "09:30 = \u{a0}"]
   builder.read_table(lines.join("\n"), "marks", text => text)
   builder.set_slice(builder.missing(), "-", "the rest")
   expect builder.finish().values() == ["-", "", `6" nail...`, "-", "\u{a0}", "a = b # c"]
