@@ -1,6 +1,6 @@
 // Lines that could be taken for other lines. The values are texts, so the caller refuses none.
 
-import totalmap { Builder, Finite, KeyList, Listed, all_keys }
+import totalmap { Builder, Finite, KeyList, Listed, TotalMap, all_keys }
 import ./samples { Bare, Weekday }
 
 // Returns what a text assigns, or else the report of its bad lines without the total.
@@ -39,4 +39,42 @@ test "a value that holds = needs quotes, but a fault in the pattern wins" {
   expect outcome<Weekday>(line) == ["1: bad form: {line}"]
   expect outcome<Weekday>("mno = a = b") == ["1: unknown key: mno"]
   expect outcome<Weekday>("mon = x # note") == ["mon gets x # note"]
+}
+
+type Docks {}
+
+Docks is KeyList {
+  Item = Text
+  items = ["main", "#1", "#2"]
+}
+
+test "a line about a key that begins with # is no comment" {
+  text = """
+    # docks = 3
+    #1 = x
+    #1..#2 = x
+    #main = x
+    # 1 = x
+    #1 is closed
+    "#2" = y
+    """
+  expect outcome<Listed<Docks>>(text) == ["2: unknown key: #1", "3: unknown key: #1"]
+  expect outcome<Listed<Docks>>(text.replace("#1 = x\n#1..#2 = x\n", "")) == [`"#2" gets y`]
+}
+
+test "a written table is refused if an own label begins with #" {
+  text = TotalMap<Bare<Docks>, Text>.filled("x").to_table(value => value)
+  expect outcome<Bare<Docks>>(text) == ["2: unknown key: #1", "3: unknown key: #2"]
+}
+
+test "a CR that isn't part of a CRLF has bad form, even in a comment" {
+  expect outcome<Weekday>("# note\rmon = x\r") == [`1: bad form: # note\x0dmon = x\x0d`]
+  expect outcome<Weekday>("mon = x\r") == [`1: bad form: mon = x\x0d`]
+  expect outcome<Weekday>(each("# note\r\nmon = x\r\n", "mon = x\r\n")) == ["mon gets x"]
+  expect outcome<Weekday>(`mon = "x\x0d"`) == ["mon gets x\r"]
+}
+
+test "that wins over any other fault" {
+  line = each("mno = x\ry", "#1 = x\ry", "main = \"x\ry\"", "main = x\r\r\n")
+  expect outcome<Listed<Docks>>(line) is [only] and only.starts_with("1: bad form: ")
 }
