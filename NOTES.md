@@ -27,7 +27,8 @@
     if its values read back.
 11. A line of a table assigns exactly the keys that its pattern names, and a text with a bad line
     assigns nothing.
-12. A key's label is never read as another key, even in a user's own domain.
+12. A key's label is never read as another key, and never skipped as a comment, even in a user's own
+    domain.
 13. Where builders are laid over one another, each key has the value and source from the topmost
     layer that gave it a value.
 14. A key is missing there exactly when no layer gave it a value.
@@ -67,18 +68,23 @@
   quotes around a listed value. So `02`, `Mon`, `"mon"` for a variant and `"\x41"` for a listed `A`
   name no key.
 - A label that two keys share is an unknown key, in a list as in a user's own domain. An own
-  label that would need quotes if it were listed is refused, unless it makes its line a comment.
-  So where a user's own key is labelled `*` or `a..b`, that text is an unknown key, not a pattern.
+  label that would need quotes if it were listed is refused. So where a user's own key is labelled
+  `*` or `a..b`, that text is an unknown key, not a pattern.
 - In a pattern, `*` stands for any part, and `a..b` for the keys from a to b by position, in a part
   that isn't a pair, an alternative or an optional key. A backward range is refused.
 - A lone word that names no key is an unknown key, even where a pair belongs. Any other misshapen
   pattern has bad form. Three dots in a row outside quotes always give bad form. Otherwise, of
   several faults in a pattern, the first is reported.
 - A table's line is `pattern = value`, and is a slice with the source `name:line`. Empty lines and
-  those that begin with `#` are skipped. A line with no `=` outside quotes has bad form, whatever
-  else is wrong with it. Otherwise a fault in the pattern wins over one in the value.
-- Only LF and CRLF end a line, and only spaces and tabs are ignored. Any other CR, or a byte order
-  mark, is part of its line.
+  comments are skipped. A line that doesn't begin with `#`, and has no `=` outside quotes, has bad
+  form, whatever else is wrong with it. Otherwise a fault in the pattern wins over one in the value.
+- A line that begins with `#` is a comment, unless it begins with a whole key's own label or listed
+  text, followed by `=` or `..` after any blanks. That text is then an unknown key, whatever follows
+  it. Any blanks that it begins with must end the line's indent. Of several such texts, the longest
+  is named, though one that ends in the space before `=` comes last.
+- Only LF and CRLF end a line. A line with any other CR has bad form, whatever else is wrong with it,
+  even if it's a comment.
+- Only spaces and tabs are ignored. A byte order mark is part of its line.
 - A value that holds `=` must be quoted. Otherwise its line has bad form.
 - A quoted value may spell any character as bytes, with hex digits in either case. An escape other
   than `\"`, `\\` and `\xNN` has bad form.

@@ -169,10 +169,18 @@ A **pattern** is a label in which:
   part that isn't a pair, an alternative or an optional key. It can't run backward. Three dots in a
   row are refused outside quotes, so write `1. .. 5` if the first key is `1.`.
 
-**Reading.** Lines end in LF or CRLF, and are counted from 1. Spaces and tabs around a line are
-ignored, and empty lines and those that begin with `#` are skipped. Any other is `pattern = value`,
-and is a slice with the source `name:line`. Its time depends on the keys that it names, and not on
-the size of the composed domain.
+**Reading.** Lines end in LF or CRLF, and are counted from 1. A line with any other CR has bad form,
+whatever else is wrong with it, and even if it's a comment. Spaces and tabs around a line are
+ignored, and empty lines and comments are skipped. Any other is `pattern = value`, and is a slice
+with the source `name:line`. Its time depends on the keys that it names, and not on the size of the
+composed domain.
+
+A comment begins with `#`. But a line is no comment if it begins with a whole key's own label or
+listed text, followed by `=` or `..` after any spaces and tabs. So where `#1` is a key, `#1 = x` and
+`#1..#2 = x` have the unknown key `#1`. For a listed text, write `"#1" = x`. That rule has limits:
+- `# 1 = x`, `#1 is closed` and a misspelled `#l = x` are still comments. So is `#1 = x` where `#1`
+  is only a part of a key.
+- Where `#` itself is a key, a comment such as `# ====` or `# ...` is refused too.
 
 The value is all that follows the first `=` outside quotes, without the spaces and tabs around it,
 so a `#` there doesn't begin a comment. It can't be left out. If it begins with a double quote, it
@@ -200,8 +208,8 @@ the values read back, in any domain whose labels are promised to differ.
 **Your own domain's** keys are found by their labels, with these limits.
 - A label that two keys share is an unknown key.
 - A label that would need quotes if it were listed is refused, and is never read as another key. So
-  if one of your keys is labeled `*`, a `*` for that part is refused too. A line that begins with
-  `#` is still a comment. A range or a wider `*` includes such keys like any others.
+  if one of your keys is labeled `*`, a `*` for that part is refused too. A range or a wider `*`
+  includes such keys like any others. A written table that has such a label is refused.
 - A call that comes to your domain in a label or a pattern asks each of its keys for its label. That
   happens once for a whole table, but again for each `key_from_label` or `from_pattern`.
 

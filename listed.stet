@@ -55,7 +55,7 @@ pub Listed<L> is Finite {
 
   fn key_at(position: Size) -> Self { Listed { index: position } }
   fn label(self) -> Text { label_for("{self}") }
-  fn label_shape() -> Shape { :indexed(listed_position<L>(_)) }
+  fn label_shape() -> Shape { :listed(listed_position<L>(_), listed_hash_key<L>(_)) }
 }
 
 // The position of the value that prints as each text, or none if several do.
@@ -73,6 +73,16 @@ fn listed_position<L: KeyList>(word: Str) -> Size? {
   if word != label_for(text) and word != quoted(text) { return none }
   try text_positions<L>.get(text)
 }
+
+const hash_keys<L: KeyList>: HashKeys = hash_keys_among(L.items)
+
+fn hash_keys_among<T: Shown>(items: [T]) -> HashKeys {
+  var keys = HashKeys {}
+  for item in items { keys.add("{item}") }
+  keys
+}
+
+fn listed_hash_key<L: KeyList>(line: Str) -> Text? { hash_keys<L>.at_start(line) }
 
 // If a list can be used as a domain at all, no value is in it twice.
 pub proof fn no_item_repeats<L: KeyList>() {

@@ -75,7 +75,8 @@ fn Reader.read_part(edit self, edit part: Part, ending: Str) -> Selection fails 
     :either(left, right) if word == "right" => @read_case(edit right, left.count, ending)
     :optional(_) if word == "none" => Selection.one(0)
     :optional(inner) if word == "some" => @read_case(edit inner, 1, ending)
-    :indexed(position_of_word) => @read_range(word, end => position_of_word(end))
+    :indexed(position_of_word) | :listed(position_of_word, _) =>
+      @read_range(word, end => position_of_word(end))
     :labeled(labels) => @read_range(word, end => try labels.positions.get(end))
     else => {
       if @rest.starts_with("(") or @rest.starts_with("..") { fail @bad_form() }

@@ -8,6 +8,8 @@ internal type Shape =
   | optional(Part)
   // It has a function that gives a word's position at once.
   | indexed(fn(Str) -> Size?)
+  // It has one too, and another for `Part.hash_key_in`.
+  | listed(fn(Str) -> Size?, fn(Str) -> Text?)
   // All that's known of its keys is their labels.
   | labeled(Labels)
 
@@ -25,6 +27,7 @@ internal type Labels {
   // The labels that would need quotes if they were listed, and how long those are.
   awkward: Set<Text> = Set(),
   awkward_sizes: Set<Size> = Set(),
+  hash_keys: HashKeys = HashKeys {},
 }
 
 fn label_at<K: Finite>(position: Size) -> Text { K.key_at(position).label() }
@@ -40,6 +43,7 @@ fn Labels.collect(edit self, is_wanted: fn(Str) -> Bool) {
       for spelling in [label, on_one_line(label)] {
         @awkward.add(spelling)
         @awkward_sizes.add(spelling.size)
+        @hash_keys.add(spelling)
       }
     } else {
       add_label(edit @positions, label, position)
@@ -53,14 +57,17 @@ fn Labels.awkward_start(self, text: Str, ending: Str) -> Text? {
     for start in [text, text.trim_start_chars(blanks)] {
       label = start.slice(0, size) else continue
       rest = start[size..]
-
-      // The space in ` = ` is the table's, so `a = 1` isn't about a key that's labeled `a `.
-      if label.ends_with(" ") and rest.starts_with("=") { continue }
+      if takes_tables_space(label, rest) { continue }
       if begins_with_ending(rest, ending) and @awkward.has(label) { return label }
     }
   }
 
   none
+}
+
+// The space in ` = ` is the table's, so `a = 1` isn't about a key that's labeled `a `.
+fn takes_tables_space(label: Str, rest: Str) -> Bool {
+  label.ends_with(" ") and rest.starts_with("=")
 }
 
 // An ending is some closing brackets, and then a comma, an equals sign or the end of the text.

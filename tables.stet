@@ -109,13 +109,12 @@ fn read_entries<V: Owned, E>(
 
     number = index + 1
     line = ended.strip_suffix("\r\n") else ended.trim_suffix("\n")
-    if line.trim_start_chars(blanks).get(0) is none | some('#') { continue }
-
-    (keys, value) = read_line(edit domain, line, value_for) catch fault {
+    slice = read_line(edit domain, line, value_for) catch fault {
       bad_lines.push(BadLine { number, fault })
       continue
     }
 
+    (keys, value) = take slice else continue
     entries.push(Entry { number, keys, value })
   }
 
@@ -123,11 +122,19 @@ fn read_entries<V: Owned, E>(
   entries
 }
 
+// Returns none for an empty line or a comment.
 fn read_line<V: Owned, E>(
   edit domain: Part,
   line: Str,
   value_for: fn(Str) -> V fails E,
-) -> (Selection, V) fails LineFault<E> {
+) -> (Selection, V)? fails LineFault<E> {
+  // An editor may show what follows a CR as another line, which would be lost in this one.
+  if line.has('\r') { fail :bad_form(line.trim_chars(blanks)) }
+  if line.trim_start_chars(blanks).get(0) is none | some('#') {
+    if domain.hash_key_in(line) is some(key) { fail :unknown_key(key) }
+    return none
+  }
+
   sign = find_unquoted(line, ["="]) else fail :bad_form(line.trim_chars(blanks))
   keys = read_pattern(edit domain, line[..sign], line) catch fault {
     match fault {

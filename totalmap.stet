@@ -15,6 +15,7 @@ part slices
 part shapes
 part selections
 part patterns
+part comments
 part tables
 part label_laws
 part label_reading

@@ -1,6 +1,6 @@
 // Only a comment is ever skipped. Any other line takes effect, or is listed as bad.
 
-import totalmap { Builder, Finite, KeyList, Listed }
+import totalmap { Builder, Finite, KeyList, Listed, TotalMap }
 import ./samples { Bare, Day }
 
 // Returns each bad line's number and fault.
@@ -55,6 +55,12 @@ fn expect_only_comments_skipped<K: Finite>() {
 test "a line that begins with # is skipped exactly when it isn't about a key" {
   expect_only_comments_skipped<Bare<Tags>>()
   expect_only_comments_skipped<Listed<Tags>>()
+}
+
+test "each key that's written like a comment is named in its own line's fault" {
+  text = TotalMap<Bare<Tags>, Text>.filled("x").to_table(value => value)
+  expect faults_in<Bare<Tags>>(text).map(((_, fault)) => fault.trim_prefix("unknown key: "))
+    == ["#a", "#a ", "#a=a", "# ", "#..", "#.", " ##", `\x09#aa`, `#\x09a`, `#"`, "#é", "a#"]
 }
 
 test "a part of a key can't begin a line, so it leaves every comment alone" {

@@ -100,13 +100,14 @@ test "a fault in the pattern wins over one in the value" {
 
 test "a bad line prints on one line, whatever it and the name hold" {
   expect read_days("mon = 1\r", "a\nb") fails failure
-    and "{failure}" == "1 bad line\n" + `a\x0ab:1: refused value: "1\x0d"`
-  expect read_days(`mon = "1\x0a"` + "\nm\ron = 1\n\r\r\n") fails other
+    and "{failure}" == "1 bad line\n" + `a\x0ab:1: bad form: mon = 1\x0d`
+  expect read_days(`mon = "1\x0a"` + "\nm\ron = 1\n\r\r\nm\u{1b}on = 1") fails other
     and "{other}".split('\n').list() == [
-      `3 bad lines`,
+      `4 bad lines`,
       `days:1: refused value: "1\x0a"`,
-      `days:2: unknown key: m\x0don`,
+      `days:2: bad form: m\x0don = 1`,
       `days:3: bad form: \x0d`,
+      `days:4: unknown key: m\x1bon`,
     ]
 }
 
