@@ -1,6 +1,6 @@
 // Lines that could be taken for other lines. The values are texts, so the caller refuses none.
 
-import totalmap { Builder, Finite, KeyList, Listed, TotalMap, all_keys }
+import totalmap { Builder, Finite, KeyList, KeySet, Listed, TotalMap, all_keys }
 import ./samples { Bare, Weekday }
 
 // Returns what a text assigns, or else the report of its bad lines without the total.
@@ -77,4 +77,33 @@ test "a CR that isn't part of a CRLF has bad form, even in a comment" {
 test "that wins over any other fault" {
   line = each("mno = x\ry", "#1 = x\ry", "main = \"x\ry\"", "main = x\r\r\n")
   expect outcome<Listed<Docks>>(line) is [only] and only.starts_with("1: bad form: ")
+}
+
+type Sizes {}
+
+Sizes is KeyList {
+  Item = Text
+  items = ["S", "M", "L", "M "]
+}
+
+fn named<K: Finite>(pattern: Str) -> Text {
+  "{KeySet<K>.from_pattern(pattern)}" catch fault { "{fault}" }
+}
+
+test "an own label that ends in a blank is refused as an end of a range" {
+  expect named<Bare<Sizes>>(each("M ", "S..M ", "M ..M ", "M ..L")) == "unknown key: M "
+  expect named<(Bare<Sizes>, Weekday)>("(S..M , mon)") == "unknown key: M "
+  expect outcome<Bare<Sizes>>("S..M  = 2") == ["1: unknown key: M "]
+}
+
+test "other blanks in a range are still ignored, and the space before = is the table's" {
+  expect named<Bare<Sizes>>("S..M") == `{S, M}`
+  expect named<Bare<Sizes>>("S .. L") == `{S, M, L}`
+  expect named<Bare<Sizes>>("*") == `{S, M, L, M }`
+  expect outcome<Bare<Sizes>>("S..M = 2") == ["S gets 2", "M gets 2"]
+}
+
+test "a range's first fault is the one that's reported" {
+  expect named<Bare<Sizes>>("XL..M ") == "unknown key: XL"
+  expect named<Bare<Sizes>>(each("M ..XL", "L..M ")) == "unknown key: M "
 }
