@@ -1,7 +1,7 @@
 // Whatever a key is called, a line about it does what its writer meant, or is refused. Each domain
 // here has every short text of some characters, so whatever a text could be taken for is a key too.
 
-import totalmap { Below, Builder, Finite, KeyList, Listed, position_of }
+import totalmap { Below, Builder, Finite, KeyList, KeySet, Listed, position_of }
 import ./samples { Bare }
 
 // They begin with `a` and end with `z`, so a range can run to or from any of them.
@@ -88,4 +88,43 @@ WithSigns is KeyList {
 test "no part of a key ever ends up in a value" {
   expect_tables_as_meant<Bare<WithSigns>>(WithSigns.items)
   expect_tables_as_meant<Listed<WithSigns>>(WithSigns.items)
+}
+
+fn expect_patterns_as_meant<K: Finite>(attempts: [Attempt]) {
+  for attempt in attempts {
+    keys = KeySet<K>.from_pattern(attempt.pattern).keys() catch _ { [] }
+    expect verdict(attempt.pattern, not keys.is_empty())
+      == verdict(attempt.pattern, attempt.is_sound)
+    if attempt.is_sound {
+      expect keys.map(key => Int(position_of(key))) == attempt.meant
+    }
+  }
+}
+
+type WithBlanks {}
+
+WithBlanks is KeyList {
+  Item = Text
+  items = short_texts(" \t*")
+}
+
+type Spaced = Bare<WithBlanks>
+
+test "no blank in an own label is ever dropped" {
+  texts = WithBlanks.items
+  expect_tables_as_meant<Spaced>(texts)
+  expect_patterns_as_meant<Spaced>(attempts_at(texts, "?", 0))
+  expect_patterns_as_meant<(Spaced, Below<1>)>(attempts_at(texts, "(?, 0)", 0))
+  expect_patterns_as_meant<(Bool, Spaced?)?>(attempts_at(texts, "some((false, some(?)))", 2))
+}
+
+type WithPunctuation {}
+
+WithPunctuation is KeyList {
+  Item = Text
+  items = short_texts(` .,()"#=`)
+}
+
+test "no punctuation in an own label is ever taken for the table's" {
+  expect_tables_as_meant<Bare<WithPunctuation>>(WithPunctuation.items)
 }
