@@ -27,8 +27,8 @@
     if its values read back.
 11. A line of a table assigns exactly the keys that its pattern names, and a text with a bad line
     assigns nothing.
-12. A key's label is never read as another key, and never skipped as a comment, even in a user's own
-    domain.
+12. A key's label, alone or as an end of a range, is never read as another key, and never skipped as
+    a comment, even in a user's own domain.
 13. Where builders are laid over one another, each key has the value and source from the topmost
     layer that gave it a value.
 14. A key is missing there exactly when no layer gave it a value.
@@ -70,6 +70,9 @@
 - A label that two keys share is an unknown key, in a list as in a user's own domain. An own
   label that would need quotes if it were listed is refused. So where a user's own key is labelled
   `*` or `a..b`, that text is an unknown key, not a pattern.
+- Each end of a range is held to that rule too, at any depth. Such a label is only refused where
+  what follows could complete its part, so a label `a, b` spoils neither `(a, b)` nor `(a, b..c)`.
+  The one space before a line's `=` belongs to the table.
 - In a pattern, `*` stands for any part, and `a..b` for the keys from a to b by position, in a part
   that isn't a pair, an alternative or an optional key. A backward range is refused.
 - A lone word that names no key is an unknown key, even where a pair belongs. Any other misshapen

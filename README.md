@@ -208,8 +208,11 @@ the values read back, in any domain whose labels are promised to differ.
 **Your own domain's** keys are found by their labels, with these limits.
 - A label that two keys share is an unknown key.
 - A label that would need quotes if it were listed is refused, and is never read as another key. So
-  if one of your keys is labeled `*`, a `*` for that part is refused too. A range or a wider `*`
-  includes such keys like any others. A written table that has such a label is refused.
+  if one of your keys is labeled `*`, a `*` for that part is refused too, and so is a written
+  table that has such a label. A range between other keys, or a wider `*`, includes such keys.
+- Each end of a range is held to that rule, at any depth. With the labels `"M"` and `"M "`, the
+  patterns `"S..M "` and `"M .. L"` have the unknown key `"M "`. The one space before a line's `=`
+  belongs to the table, as does the one after a pair's comma, so `S..M = 2` is about `"M"`.
 - A call that comes to your domain in a label or a pattern asks each of its keys for its label. That
   happens once for a whole table, but again for each `key_from_label` or `from_pattern`.
 

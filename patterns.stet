@@ -76,8 +76,12 @@ fn Reader.read_part(edit self, edit part: Part, ending: Str) -> Selection fails 
     :optional(_) if word == "none" => Selection.one(0)
     :optional(inner) if word == "some" => @read_case(edit inner, 1, ending)
     :indexed(position_of_word) | :listed(position_of_word, _) =>
-      @read_range(word, end => position_of_word(end))
-    :labeled(labels) => @read_range(word, end => try labels.positions.get(end))
+      @read_range(word, end => position_of_word(end), _ => none)
+    :labeled(labels) => @read_range(
+      word,
+      end => try labels.positions.get(end),
+      ahead => labels.awkward_last(ahead, ending),
+    )
     else => {
       if @rest.starts_with("(") or @rest.starts_with("..") { fail @bad_form() }
       fail @fault_in(word)
@@ -86,13 +90,16 @@ fn Reader.read_part(edit self, edit part: Part, ending: Str) -> Selection fails 
 }
 
 // A user's own label has no quotes, so one like `*`, ` a` or `a = b` would be read as other keys.
-// This refuses it first.
+// This refuses it first, whether it stands alone or begins a range.
 fn Reader.check_labels(self, edit labels: Labels, ending: Str) fails PatternFault {
   // A lone pattern needs no memory for the labels that aren't in it.
   labels.collect(label => @line is not none or @pattern.contains(label))
-  ahead = (@line else @pattern)[@pattern.size - @rest.size..]
-  if labels.awkward_start(ahead, ending) is some(label) { fail :unknown_key(label) }
+  awkward = labels.awkward_last(@ahead(), ending) else labels.awkward_low_end(@ahead(), ending)
+  if awkward is some(label) { fail :unknown_key(label) }
 }
+
+// All that's still to be read. It runs on past a line's first `=`, which may be in an own label.
+fn Reader.ahead(self) -> Str { (@line else @pattern)[@pattern.size - @rest.size..] }
 
 // Reads the brackets after `left`, `right` or `some`, whose keys begin at `start`.
 fn Reader.read_case(edit self, edit part: Part, start: Size, ending: Str) -> Selection
@@ -104,12 +111,19 @@ fn Reader.read_case(edit self, edit part: Part, start: Size, ending: Str) -> Sel
   keys
 }
 
-// Gives the key that `low` names, or the range that it begins.
-fn Reader.read_range(edit self, low: Str, find: fn(Str) -> Size?) -> Selection fails PatternFault {
+// Gives the key that `low` names, or the range that it begins. `awkward_in` returns an own label
+// that can't be read, if a text begins with one.
+fn Reader.read_range(
+  edit self,
+  low: Str,
+  find: fn(Str) -> Size?,
+  awkward_in: fn(Str) -> Text?,
+) -> Selection fails PatternFault {
   if @rest.starts_with("(") { fail @bad_form() }
   first = find(low) else fail @fault_in(low)
   @rest = @rest.strip_prefix("..") else return Selection.one(first)
 
+  if awkward_in(@ahead()) is some(label) { fail :unknown_key(label) }
   high = @read_word()
   last = find(high) else fail @fault_in(high)
   if last < first { fail :backward_range("{low}..{high}") }

@@ -52,13 +52,27 @@ fn Labels.collect(edit self, is_wanted: fn(Str) -> Bool) {
 }
 
 // Returns an awkward label that the text begins with, if the marks in `ending` come after it.
-fn Labels.awkward_start(self, text: Str, ending: Str) -> Text? {
+fn Labels.awkward_last(self, text: Str, ending: Str) -> Text? {
+  @awkward_start(text, rest => begins_with_ending(rest, ending))
+}
+
+// The same, if the rest of a range comes before those marks. `..` alone isn't enough, or a label
+// `a, b` would spoil the pair `(a, b..c)`.
+fn Labels.awkward_low_end(self, text: Str, ending: Str) -> Text? {
+  @awkward_start(text, rest => {
+    high = rest.trim_start_chars(blanks).strip_prefix("..") else return false
+    word_end = find_unquoted(high, [",", ")", "..", "="]) else high.size
+    begins_with_ending(high[word_end..], ending) or @awkward_last(high, ending) is not none
+  })
+}
+
+fn Labels.awkward_start(self, text: Str, can_follow: fn(Str) -> Bool) -> Text? {
   for size in @awkward_sizes {
     for start in [text, text.trim_start_chars(blanks)] {
       label = start.slice(0, size) else continue
       rest = start[size..]
       if takes_tables_space(label, rest) { continue }
-      if begins_with_ending(rest, ending) and @awkward.has(label) { return label }
+      if can_follow(rest) and @awkward.has(label) { return label }
     }
   }
 

@@ -82,6 +82,26 @@ test "it's still refused when someone has lined it up with others" {
   expect KeySet<(Bool, Own)>.from_pattern("( true ,   * )") fails :unknown_key("*")
 }
 
+test "it's refused at either end of a range, whatever the other end is" {
+  for low in spellings {
+    for high in spellings {
+      if plain.has(low) and plain.has(high) { continue }
+      expect named_by<Own>("{low}..{high}").is_empty()
+      expect named_by<(Own, Bool)>("({low}..{high}, true)").is_empty()
+      if not "{low}{high}".has('\n') {
+        expect assigned_by<Own>("{low}..{high} = v").is_empty()
+        expect assigned_by<(Bool, Own?)>("(true, some({low}..{high})) = v").is_empty()
+      }
+    }
+  }
+}
+
+test "a label before .. does no harm if it can't be a range's end there" {
+  expect named_by<(Own, Own)>("(a, b..none)").size == 2
+  expect named_by<((Own, Own), Bool)>("((a, b..none), true)").size == 2
+  expect assigned_by<Own>("a = b..c") == [Own.key_at(0)]
+}
+
 test "patterns and values that spell no such label are read as usual" {
   expect named_by<Own>("a..none").size == 3
   expect named_by<(Own, Bool)>("*").size == 58
