@@ -82,6 +82,11 @@ test "it's still refused when someone has lined it up with others" {
   expect KeySet<(Bool, Own)>.from_pattern("( true ,   * )") fails :unknown_key("*")
 }
 
+test "so is one that begins with a blank" {
+  expect KeySet<Own>.from_pattern(each("\t a", "a..  a", "  a..b")) fails :unknown_key(" a")
+  expect assigned_by<(Bool, Own)>("(true,   a) = 1").is_empty()
+}
+
 test "it's refused at either end of a range, whatever the other end is" {
   for low in spellings {
     for high in spellings {
