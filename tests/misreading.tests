@@ -118,6 +118,20 @@ test "no blank in an own label is ever dropped" {
   expect_patterns_as_meant<(Bool, Spaced?)?>(attempts_at(texts, "some((false, some(?)))", 2))
 }
 
+test "no padding lets an own label pass for another" {
+  pads = ["", " ", "\t", " \t "]
+  for before in pads {
+    for after in pads {
+      for text in WithBlanks.items.filter(text => not is_plain(text)) {
+        end = "{before}{text}{after}"
+        for part in [end, "a..{end}", "{end}..z"] {
+          expect KeySet<Spaced>.from_pattern(part) fails :unknown_key(_)
+        }
+      }
+    }
+  }
+}
+
 type WithPunctuation {}
 
 WithPunctuation is KeyList {
