@@ -72,7 +72,8 @@
   `*` or `a..b`, that text is an unknown key, not a pattern.
 - Each end of a range is held to that rule too, at any depth. Such a label is only refused where
   what follows could complete its part, so a label `a, b` spoils neither `(a, b)` nor `(a, b..c)`.
-  The one space before a line's `=` belongs to the table.
+  More blanks on either side don't hide it, but the one space before a line's `=` or after a pair's
+  comma belongs to the table.
 - In a pattern, `*` stands for any part, and `a..b` for the keys from a to b by position, in a part
   that isn't a pair, an alternative or an optional key. A backward range is refused.
 - A lone word that names no key is an unknown key, even where a pair belongs. Any other misshapen

@@ -213,6 +213,8 @@ the values read back, in any domain whose labels are promised to differ.
 - Each end of a range is held to that rule, at any depth. With the labels `"M"` and `"M "`, the
   patterns `"S..M "` and `"M .. L"` have the unknown key `"M "`. The one space before a line's `=`
   belongs to the table, as does the one after a pair's comma, so `S..M = 2` is about `"M"`.
+- More blanks around such a label don't hide it. So where `"M"` has a twin `"M "` or `" M"`, don't
+  pad `M` on that side.
 - A call that comes to your domain in a label or a pattern asks each of its keys for its label. That
   happens once for a whole table, but again for each `key_from_label` or `from_pattern`.
 

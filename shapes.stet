@@ -24,9 +24,11 @@ internal type Labels {
   label_at: fn(Size) -> Text,
   is_collected: Bool = false,
   positions: Map<Text, Size?> = Map(),
-  // The labels that would need quotes if they were listed, and how long those are.
+  // The labels that would need quotes if they were listed, how long those are, and how many blanks
+  // they may begin with, from 0.
   awkward: Set<Text> = Set(),
   awkward_sizes: Set<Size> = Set(),
+  awkward_indents: Set<Size> = Set(),
   hash_keys: HashKeys = HashKeys {},
 }
 
@@ -43,6 +45,7 @@ fn Labels.collect(edit self, is_wanted: fn(Str) -> Bool) {
       for spelling in [label, on_one_line(label)] {
         @awkward.add(spelling)
         @awkward_sizes.add(spelling.size)
+        @awkward_indents.extend([0, spelling.skip(0, blanks)])
         @hash_keys.add(spelling)
       }
     } else {
@@ -66,13 +69,17 @@ fn Labels.awkward_low_end(self, text: Str, ending: Str) -> Text? {
   })
 }
 
+// Of the blanks that the text begins with, any number may be padding, and the rest the label's.
 fn Labels.awkward_start(self, text: Str, can_follow: fn(Str) -> Bool) -> Text? {
-  for size in @awkward_sizes {
-    for start in [text, text.trim_start_chars(blanks)] {
-      label = start.slice(0, size) else continue
-      rest = start[size..]
-      if takes_tables_space(label, rest) { continue }
-      if can_follow(rest) and @awkward.has(label) { return label }
+  for indent in @awkward_indents {
+    unpadded = text.slice(text.skip(0, blanks) - indent, text.size) else continue
+    for size in @awkward_sizes {
+      for start in [text, unpadded] {
+        label = start.slice(0, size) else continue
+        rest = start[size..]
+        if takes_tables_space(label, rest) { continue }
+        if can_follow(rest) and @awkward.has(label) { return label }
+      }
     }
   }
 

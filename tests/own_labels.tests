@@ -83,7 +83,7 @@ test "it's still refused when someone has lined it up with others" {
 }
 
 test "so is one that begins with a blank" {
-  expect KeySet<Own>.from_pattern(each("\t a", "a..  a", "  a..b")) fails :unknown_key(" a")
+  expect KeySet<Own>.from_pattern(each("\t a", "a..  a", "  a..none")) fails :unknown_key(" a")
   expect assigned_by<(Bool, Own)>("(true,   a) = 1").is_empty()
 }
 
