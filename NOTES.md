@@ -59,7 +59,8 @@
   backslash or a character that's unsafe to print. The last three are then written `\"`, `\\` and as
   bytes. Reports, conflicts, maps, sets and tables all show that label, and don't escape it again.
 - A listed key that's printed by itself, or as a map's value, gives its plain value.
-- A domain may have no keys. Its builder finishes at once, and folding it away leaves `start`.
+- A domain may have no keys, even if it's a list, and a program that uses it builds as usual. Its
+  builder finishes at once, and folding it away leaves `start`.
 - A domain with more keys than a `Size` can count stops the build, if the program needs its count
   or a position in it.
 - `KeySet.matching` tries each key once, in order of position. Its test's first failure ends the

@@ -47,6 +47,10 @@ A domain is a type that meets the trait `Finite`. These do, nested to any depth:
 relate them to the array. To make another plain type a domain, write its line for `Finite`. Your
 program's proofs then have to show that it's one to one.
 
+A domain may have no keys, like `Below<0>`, an empty list, or a pair with such a part. Its new
+builder finishes as the empty map. But a line of your own that says `key_count = 0` stops the build,
+since its `key_at` could never be called. Use `Below<0>`, or make the count a type parameter.
+
 For keys that are texts or numbers, list them. A value from outside is checked once, as it becomes a
 key, and a value that's listed twice stops the build.
 
@@ -339,4 +343,5 @@ The tests compare maps, sets, builders and layers with plain models on generated
 same for every pattern of three nested domains. They run maps, sets and builders on 70,001 keys.
 test/large_tables.sh times reading a million lines, and laying a million keys over one another.
 test/builds.sh tests that the build stops when a list repeats a value, or when a domain has more
-keys than a `Size` can count. It also tries a plain variant of 300 cases.
+keys than a `Size` can count. It also tries a plain variant of 300 cases. test/empty_domains.sh
+builds and runs a separate program that makes each call on domains with no keys.

@@ -19,7 +19,10 @@ const item_positions<L: KeyList>: Map<L.Item, Size> = positions_of(L.items)
 
 // One of the values in L's list. A Text or an Int could be anything, so it's checked once, by `of`,
 // and no lookup with the result can miss.
-pub type Listed<L: KeyList> { index: Size } where index < L.items.size
+pub type Listed<L: KeyList> { index: Size } where index < L.items.size or L.items.is_empty()
+  // The `where` spares each lookup a guard, but a build refuses one that can never hold. This says
+  // that an empty list has no keys either.
+  claim @index < L.items.size
 
 Listed is Equal
 
@@ -36,6 +39,7 @@ pub fn Listed.of(item: L.Item) -> Listed<L>? {
 pub fn Listed.item(self) -> L.Item {
   claim if @position() returns position { identical(result, L.items[position]) }
 
+  if L.items.is_empty() { panic("an empty list has no keys") }  // See `known_key_at`.
   L.items[@index]
 }
 

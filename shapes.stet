@@ -32,7 +32,7 @@ internal type Labels {
   hash_keys: HashKeys = HashKeys {},
 }
 
-fn label_at<K: Finite>(position: Size) -> Text { K.key_at(position).label() }
+fn label_at<K: Finite>(position: Size) -> Text { known_key_at<K>(position).label() }
 
 // Only the first call does anything.
 fn Labels.collect(edit self, is_wanted: fn(Str) -> Bool) {

@@ -79,7 +79,7 @@ fn Builder.set_selection(edit self, keys: Selection, value: V, source: Str) {
 
   shared_source = Frozen.of(Text(source))
   for index in 0..keys.count {
-    @assign(K.key_at(keys.position(index)), value, shared_source)
+    @assign(known_key_at<K>(keys.position(index)), value, shared_source)
   }
 }
 
