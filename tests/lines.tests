@@ -1,6 +1,6 @@
 // Lines that could be taken for other lines. The values are texts, so the caller refuses none.
 
-import totalmap { Builder, Finite, KeyList, KeySet, Listed, TotalMap, all_keys }
+import totalmap { Below, Builder, Either, Finite, KeyList, KeySet, Listed, TotalMap, all_keys }
 import ./samples { Bare, Weekday }
 
 // Returns what a text assigns, or else the report of its bad lines without the total.
@@ -106,4 +106,21 @@ test "other blanks in a range are still ignored, and the space before = is the t
 test "a range's first fault is the one that's reported" {
   expect named<Bare<Sizes>>("XL..M ") == "unknown key: XL"
   expect named<Bare<Sizes>>(each("M ..XL", "L..M ")) == "unknown key: M "
+}
+
+type Class = adult | child | staff
+type Visit = (Weekday, (Class, Below<24>))
+
+test "a word where a pair belongs has bad form" {
+  line = each("(mon, adult, 3) = 2", "(mon, adult) = 2", "mon = 2")
+  expect outcome<Visit>(line) == ["1: bad form: {line}"]
+  expect outcome<Visit>("(mon, (adlut, 3)) = 2") == ["1: unknown key: adlut"]
+  expect outcome<Visit>("(mno, adult, 3) = 2") == ["1: unknown key: mno"]
+}
+
+test "so does one that doesn't fit an alternative or an optional key" {
+  word = each("mon", "some", "left", "mno", `"mon"`)
+  expect named<Weekday?>(word) == "bad form: {word}"
+  expect named<Either<Weekday, Class>>(word) == "bad form: {word}"
+  expect named<Weekday?>("some(mno)") == "unknown key: mno"
 }
