@@ -72,6 +72,35 @@ test "every pattern gives, and assigns, exactly the keys that it names" {
   )
 }
 
+// Returns the pattern without each of its pairs of brackets in turn, and any name before them.
+fn unbracketed(pattern: Str) -> List<Text> {
+  var opened = List<Size>(), patterns = List<Text>()
+  for at, byte in pattern.bytes {
+    if byte == '(' { opened.push(at) }
+    if byte != ')' { continue }
+    start = opened.pop() else panic("the brackets match")
+    before = pattern[..start].trim_suffix("left").trim_suffix("right").trim_suffix("some")
+    contents = pattern[start + 1..at]
+
+    // A lone star fits anywhere.
+    if contents != "*" { patterns.push("{before}{contents}{pattern[at + 1..]}") }
+  }
+
+  patterns
+}
+
+fn expect_brackets_missed<K: Finite>(patterns: [Pattern]) {
+  for text in patterns.flat_map(pattern => unbracketed(pattern.text)) {
+    expect KeySet<K>.from_pattern(text) fails fault and "{fault}" == "bad form: {text}"
+  }
+}
+
+test "any pattern that loses a pair of brackets has bad form" {
+  expect_brackets_missed<Nested>(nested)
+  expect_brackets_missed<((Day, Bool), Mark)>(pairs(pairs(days, bools), marks))
+  expect_brackets_missed<(Day, (Bool, Class))>(pairs(days, pairs(bools, classes)))
+}
+
 type Line = slice(u16, Bool) | comment | empty
 type Refusal {}
 
