@@ -77,9 +77,10 @@
   comma belongs to the table.
 - In a pattern, `*` stands for any part, and `a..b` for the keys from a to b by position, in a part
   that isn't a pair, an alternative or an optional key. A backward range is refused.
-- A lone word that names no key is an unknown key, even where a pair belongs. Any other misshapen
-  pattern has bad form. Three dots in a row outside quotes always give bad form. Otherwise, of
-  several faults in a pattern, the first is reported.
+- A word that names no key is an unknown key, but one that doesn't fit where a pair, an alternative
+  or an optional key belongs has bad form, as does any other misshapen pattern. Three dots in a row
+  outside quotes always give a pattern bad form. Otherwise, of several faults in a pattern, the
+  first is reported.
 - A table's line is `pattern = value`, and is a slice with the source `name:line`. Empty lines and
   comments are skipped. A line that doesn't begin with `#`, and has no `=` outside quotes, has bad
   form, whatever else is wrong with it. Otherwise a fault in the pattern wins over one in the value.
@@ -87,8 +88,8 @@
   text, followed by `=` or `..` after any blanks. That text is then an unknown key, whatever follows
   it. Any blanks that it begins with must end the line's indent. Of several such texts, the longest
   is named, though one that ends in the space before `=` comes last.
-- Only LF and CRLF end a line. A line with any other CR has bad form, whatever else is wrong with it,
-  even if it's a comment.
+- Only LF and CRLF end a line. A line with any other CR has bad form, whatever else is wrong with
+  it, even if it's a comment.
 - Only spaces and tabs are ignored. A byte order mark is part of its line.
 - A value that holds `=` must be quoted. Otherwise its line has bad form.
 - A quoted value may spell any character as bytes, with hex digits in either case. An escape other

@@ -173,6 +173,11 @@ A **pattern** is a label in which:
   part that isn't a pair, an alternative or an optional key. It can't run backward. Three dots in a
   row are refused outside quotes, so write `1. .. 5` if the first key is `1.`.
 
+A word that doesn't fit where a pair, an alternative or an optional key belongs has bad form, even
+if it's misspelled too. So `(mon, adult, 3)` has bad form over `(Day, (Class, Hour))`, and so has
+`mon` over `Day?`. Of several faults the first is reported, so `(mno, adult, 3)` has an unknown key.
+So has `(*, adult, 3)` over `((Day, Class), Hour)`, where the `*` stands for the whole inner pair.
+
 **Reading.** Lines end in LF or CRLF, and are counted from 1. A line with any other CR has bad form,
 whatever else is wrong with it, and even if it's a comment. Spaces and tabs around a line are
 ignored, and empty lines and comments are skipped. Any other is `pattern = value`, and is a slice

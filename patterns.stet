@@ -82,10 +82,7 @@ fn Reader.read_part(edit self, edit part: Part, ending: Str) -> Selection fails 
       end => try labels.positions.get(end),
       ahead => labels.awkward_last(ahead, ending),
     )
-    else => {
-      if @rest.starts_with("(") or @rest.starts_with("..") { fail @bad_form() }
-      fail @fault_in(word)
-    }
+    else => fail @bad_form()
   }
 }
 

@@ -68,6 +68,7 @@ test "a misshapen pattern has bad form" {
     "(, *)",
     "*(mon, *)",
     "(mon, some)",
+    "(*, nothing)",
     "(mon, some(middle(adult)))",
     `(mon, some(right("*)))`,
     `(mon, some(right("*" x)))`,
@@ -81,7 +82,7 @@ test "a word that names no key is given as it was written" {
   expect named<Visit>("(Mon, *)") fails :unknown_key("Mon")
   expect named<Visit>("(mon.. sun, *)") fails :unknown_key("sun")
   expect named<Visit>("(m*, *)") fails :unknown_key("m*")
-  expect named<Visit>("(*, nothing)") fails :unknown_key("nothing")
+  expect named<Visit>("(*, some(left(nothing)))") fails :unknown_key("nothing")
   expect named<Visit>(`(*, some(right("a, b")))`) fails :unknown_key(`"a, b"`)
   expect named<Level>("low..high") fails :unknown_key("high")
 }

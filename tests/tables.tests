@@ -97,8 +97,15 @@ fn expect_brackets_missed<K: Finite>(patterns: [Pattern]) {
 
 test "any pattern that loses a pair of brackets has bad form" {
   expect_brackets_missed<Nested>(nested)
-  expect_brackets_missed<((Day, Bool), Mark)>(pairs(pairs(days, bools), marks))
   expect_brackets_missed<(Day, (Bool, Class))>(pairs(days, pairs(bools, classes)))
+}
+
+test "unless a star then stands for a whole pair, and puts a word in the wrong part" {
+  for text in pairs(pairs(days, bools), marks).flat_map(pattern => unbracketed(pattern.text)) {
+    misplaced = ["false", "true"].first_where(word => text.starts_with("(*, {word}"))
+    expected = if misplaced is some(word) { "unknown key: {word}" } else { "bad form: {text}" }
+    expect KeySet<((Day, Bool), Mark)>.from_pattern(text) fails fault and "{fault}" == expected
+  }
 }
 
 type Line = slice(u16, Bool) | comment | empty
