@@ -71,6 +71,18 @@ fn bad_lines() {
   report("bad lines", start)
 }
 
+// A line that looks like a comment isn't compared with each key that does.
+fn comments() {
+  start = Clock.monotonic()
+  var builder = Builder<Listed<Codes>, Int>.new(), lines = 0
+  builder.read_table("#20000 = 1\n#19999 = 1\n".repeat(500_000), "#", whole_number) catch failure {
+    lines = failure.lines.size
+  }
+
+  if lines != 500_000 { panic("just the lines about a key should be bad") }
+  report("comments", start)
+}
+
 fn grid_from(text: Str, name: Str) -> Builder<Grid, Int> {
   var builder = Builder<Grid, Int>.new()
   builder.read_table(text, name, whole_number)
@@ -98,6 +110,7 @@ fn main() {
   round_trip<(Below<5>, Serial)>("a user's own domain")
   short_texts()
   bad_lines()
+  comments()
   layers()
   layers_with_conflicts()
 }
