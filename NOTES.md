@@ -1,12 +1,12 @@
 # Notes
 
 ## Open questions about the spec
-- Should an exception also clear a conflict that the lower builder has at that key? The ticket says
-  that it replaces "whatever the lower one gave that key", but doesn't mention such conflicts, and
-  rule 5 says that every conflict is reported. So the conflict stays, and the result can't finish
-  until the lower table is mended.
-- Should a conflict that both layers have be listed just once? For now it's listed for each, since
-  two copies of one conflict can't be told from two that arose separately and look alike.
+- Should an own label that begins with a blank be refused when more blanks come before it? With the
+  labels "M" and " M", `S ..  M` could be about either. Rule 12 says that a label is never read as
+  another key, so it's refused, as a label that ends in a blank is. The price is that an indented
+  line about "M" is refused too.
+- Which fault has a line such as `#1..#2`, which is about a key that begins with `#`, but has no
+  `=`? For now it's the unknown key, since that says why the line is no comment.
 
 ## What must always hold
 1. Every key has its own position in the array, and every position has a key, however the domain
@@ -46,7 +46,8 @@
   leaves both as they were. The upper source wins even if the values are equal, and later
   assignments are compared with the value that won.
 - That builder has the lower one's conflicts and then the upper one's, each with the sources that it
-  had.
+  had. An exception doesn't clear a lower layer's conflict, and one that's in two layers is listed
+  for each.
 - `finish` leaves the builder as it was, so gaps can be filled after it fails.
 - A printed report begins with both totals, in plain digits, as in `1 conflict, 1440 missing keys`.
   A key with two conflicts counts twice. The conflicts come next, in the order that they arose but

@@ -217,8 +217,8 @@ the values read back, in any domain whose labels are promised to differ.
 **Your own domain's** keys are found by their labels, with these limits.
 - A label that two keys share is an unknown key.
 - A label that would need quotes if it were listed is refused, and is never read as another key. So
-  if one of your keys is labeled `*`, a `*` for that part is refused too, and so is a written
-  table that has such a label. A range between other keys, or a wider `*`, includes such keys.
+  if one of your keys is labeled `*`, a `*` for that part is refused too, and so is a written table
+  that has such a label. A range between other keys, or a wider `*`, includes such keys.
 - Each end of a range is held to that rule, at any depth. With the labels `"M"` and `"M "`, the
   patterns `"S..M "` and `"M .. L"` have the unknown key `"M "`. The one space before a line's `=`
   belongs to the table, as does the one after a pair's comma, so `S..M = 2` is about `"M"`.
@@ -320,7 +320,7 @@ These hold for any domain that's one to one, whatever its size.
 
 It isn't proved that a table is read correctly. These are only tested:
 - that no line is skipped, other than empty lines and comments;
-- which lines are bad, and which keys a label or a pattern names;
+- which lines are comments, which are bad, and which keys a label or a pattern names;
 - that each key gets its own line's value and source, and that lines which disagree give a conflict;
 - what `to_table` writes, and that it reads back.
 
@@ -345,7 +345,9 @@ Checked at run time: that a number given to `Below<n>(…)`, or to the trait's o
 range. For a number from outside, use `Below<n>.of` or `key_at<K>`, which return none if it isn't.
 
 The tests compare maps, sets, builders and layers with plain models on generated steps, and do the
-same for every pattern of three nested domains. They run maps, sets and builders on 70,001 keys.
+same for every pattern of three nested domains. They try every short label of blanks and
+punctuation, alone and in ranges, and every short line that looks like a comment. They run maps,
+sets and builders on 70,001 keys.
 test/large_tables.sh times reading a million lines, and laying a million keys over one another.
 test/builds.sh tests that the build stops when a list repeats a value, or when a domain has more
 keys than a `Size` can count. It also tries a plain variant of 300 cases. test/empty_domains.sh
