@@ -1,13 +1,5 @@
 # Notes
 
-## Open questions about the spec
-- Should an own label that begins with a blank be refused when more blanks come before it? With the
-  labels "M" and " M", `S ..  M` could be about either. Rule 12 says that a label is never read as
-  another key, so it's refused, as a label that ends in a blank is. The price is that an indented
-  line about "M" is refused too.
-- Which fault has a line such as `#1..#2`, which is about a key that begins with `#`, but has no
-  `=`? For now it's the unknown key, since that says why the line is no comment.
-
 ## What must always hold
 1. Every key has its own position in the array, and every position has a key, however the domain
    was composed.
@@ -75,7 +67,8 @@
 - Each end of a range is held to that rule too, at any depth. Such a label is only refused where
   what follows could complete its part, so a label `a, b` spoils neither `(a, b)` nor `(a, b..c)`.
   More blanks on either side don't hide it, but the one space before a line's `=` or after a pair's
-  comma belongs to the table.
+  comma belongs to the table. So where the labels are "M" and " M", an indented line about "M" is
+  refused.
 - In a pattern, `*` stands for any part, and `a..b` for the keys from a to b by position, in a part
   that isn't a pair, an alternative or an optional key. A backward range is refused.
 - A word that names no key is an unknown key, but one that doesn't fit where a pair, an alternative
@@ -87,8 +80,8 @@
   form, whatever else is wrong with it. Otherwise a fault in the pattern wins over one in the value.
 - A line that begins with `#` is a comment, unless it begins with a whole key's own label or listed
   text, followed by `=` or `..` after any blanks. That text is then an unknown key, whatever follows
-  it. Any blanks that it begins with must end the line's indent. Of several such texts, the longest
-  is named, though one that ends in the space before `=` comes last.
+  it, and even if the line has no `=`. Any blanks that it begins with must end the line's indent. Of
+  several such texts, the longest is named, though one that ends in the space before `=` comes last.
 - Only LF and CRLF end a line. A line with any other CR has bad form, whatever else is wrong with
   it, even if it's a comment.
 - Only spaces and tabs are ignored. A byte order mark is part of its line.
