@@ -1,17 +1,8 @@
 // Only a comment is ever skipped. Any other line takes effect, or is listed as bad.
 
 import totalmap { Builder, Finite, KeyList, Listed, TotalMap }
+import ./helpers { outcome, short_texts }
 import ./samples { Bare, Day }
-
-// Returns each bad line's number and fault.
-fn faults_in<K: Finite>(text: Str) -> List<(Size, Text)> {
-  var builder = Builder<K, Text>.new()
-  builder.read_table(text, "table", value => value) catch failure {
-    return failure.lines.map(line => (line.number, "{line.fault}"))
-  }
-
-  []
-}
 
 type Tags {}
 
@@ -32,18 +23,13 @@ fn keys_at_start(line: Str) -> List<Text> {
 
 // Every line that has an indent, a #, and up to four more pieces.
 fn lines_like_comments() -> List<Text> {
-  var lines: List<Text> = ["#", " #", "\t#", " \t #"]
-  for _ in 0..4 {
-    pieces = ["", "a", "#", " ", "\t", "=", ".", "\"", "é"]
-    lines = Set.of(lines.flat_map(line => pieces.map(piece => "{line}{piece}"))).keys()
-  }
-
-  lines
+  rests = short_texts(["a", "#", " ", "\t", "=", ".", "\"", "é"], 4)
+  ["", " ", "\t", " \t "].flat_map(indent => rests.map(rest => "{indent}#{rest}"))
 }
 
 fn expect_only_comments_skipped<K: Finite>() {
   lines = lines_like_comments()
-  faults = Map.of_pairs(faults_in<K>(lines.join("\n")))
+  faults = outcome<K>(lines.join("\n")).faults
   for index, line in lines {
     keys = keys_at_start(line)
     found = faults.get(index + 1) else "skipped: {line}"
@@ -59,14 +45,14 @@ test "a line that begins with # is skipped exactly when it isn't about a key" {
 
 test "each key that's written like a comment is named in its own line's fault" {
   text = TotalMap<Bare<Tags>, Text>.filled("x").to_table(value => value)
-  expect faults_in<Bare<Tags>>(text).map(((_, fault)) => fault.trim_prefix("unknown key: "))
+  expect outcome<Bare<Tags>>(text).faults.map((_, fault) => fault.trim_prefix("unknown key: "))
     == ["#a", "#a ", "#a=a", "# ", "#..", "#.", " ##", `\x09#aa`, `#\x09a`, `#"`, "#é", "a#"]
 }
 
 test "a part of a key can't begin a line, so it leaves every comment alone" {
   text = lines_like_comments().join("\n")
-  expect faults_in<(Bare<Tags>, Listed<Tags>)>(text).is_empty()
-  expect faults_in<Listed<Tags>?>(text).is_empty()
+  expect outcome<(Bare<Tags>, Listed<Tags>)>(text).faults.is_empty()
+  expect outcome<Listed<Tags>?>(text).faults.is_empty()
 }
 
 type Line = assignment(Day) | comment | blank

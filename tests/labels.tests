@@ -3,6 +3,7 @@
 import totalmap {
   Below, Builder, Either, Finite, KeyList, KeySet, Listed, TotalMap, all_keys, key_from_label,
 }
+import ./helpers { short_texts }
 import ./samples { Nested, Place }
 
 test "a map and a set quote a place with a comma, and the place itself stays plain" {
@@ -81,26 +82,16 @@ type Lookalikes {}
 
 Lookalikes is KeyList {
   Item = Text
-  items = spellings(3)
+  items = short_texts(pieces, 3)
 }
 
 const pieces: List<Text> = ["a", ", ", ")", "\"", "\\", "\n", "x0a", "none", "some(", "left("]
-
-fn spellings(most_pieces: Int) -> List<Text> {
-  var texts: List<Text> = [""]
-  for _ in 0..most_pieces {
-    texts = pieces.flat_map(piece => texts.map(rest => piece + rest))
-    texts.push("")
-  }
-
-  texts
-}
 
 type ShortLookalikes {}
 
 ShortLookalikes is KeyList {
   Item = Text
-  items = spellings(1)
+  items = short_texts(pieces, 1)
 }
 
 type Lookalike = Listed<Lookalikes>

@@ -1,10 +1,8 @@
 // Laying one builder over another.
 
 import totalmap { Assignment, Below, Builder, Conflict, KeySet, Unfinished, all_keys }
-import ./samples { Day, Weekday }
+import ./samples { Day, Visit }
 
-type Class = adult | child | staff
-type Visit = (Weekday, (Class, Below<24>))
 type Rates = Builder<Visit, Int>
 
 fn rates_from(text: Str, name: Str) -> Rates {

@@ -2,12 +2,13 @@
 // here has every short text of some characters, so whatever a text could be taken for is a key too.
 
 import totalmap { Below, Builder, Finite, KeyList, KeySet, Listed, position_of }
+import ./helpers { short_texts }
 import ./samples { Bare }
 
-// They begin with `a` and end with `z`, so a range can run to or from any of them.
-fn short_texts(characters: Str) -> List<Text> {
-  parts = ["a", ""] + characters.char_list().map(char => "{char}")
-  texts = parts.flat_map(a => parts.flat_map(b => parts.map(c => "{a}{b}{c}")))
+// Every text of up to three characters, each of which is `a` or one of these. The list begins with
+// `a` and ends with `z`, so a range can run to or from any of them.
+fn texts_of(characters: Str) -> List<Text> {
+  texts = short_texts("a{characters}".char_list().map(char => "{char}"), 3)
   Set.of(["a"] + texts + ["z"]).keys()
 }
 
@@ -82,7 +83,7 @@ type WithSigns {}
 
 WithSigns is KeyList {
   Item = Text
-  items = short_texts("<=")
+  items = texts_of("<=")
 }
 
 test "no part of a key ever ends up in a value" {
@@ -105,7 +106,7 @@ type WithBlanks {}
 
 WithBlanks is KeyList {
   Item = Text
-  items = short_texts(" \t*")
+  items = texts_of(" \t*")
 }
 
 type Spaced = Bare<WithBlanks>
@@ -136,7 +137,7 @@ type WithPunctuation {}
 
 WithPunctuation is KeyList {
   Item = Text
-  items = short_texts(` .,()"#=`)
+  items = texts_of(` .,()"#=`)
 }
 
 test "no punctuation in an own label is ever taken for the table's" {

@@ -1,9 +1,8 @@
 // From a pattern to a set.
 
 import totalmap { Below, Either, Finite, KeyList, KeySet, Listed, PatternFault, all_keys }
+import ./helpers { named }
 import ./samples { Class, Day, DayOrNumber, Level, Mark, Weekday }
-
-fn named<K: Finite>(pattern: Str) -> Text { "{KeySet<K>.from_pattern(pattern)}" }
 
 test "a star stands for the whole key, or for a part at any depth" {
   expect KeySet<DayOrNumber>.from_pattern("*").count() == 11
@@ -30,7 +29,7 @@ Coins is KeyList {
 
 test "a range goes by position, and not by value" {
   expect named<Listed<Coins>>("50..-1") == `{50, -1}`
-  expect named<Listed<Coins>>("5..50") fails PatternFault.backward_range("5..50")
+  expect KeySet<Listed<Coins>>.from_pattern("5..50") fails PatternFault.backward_range("5..50")
 }
 
 type Dotted {}
@@ -41,12 +40,14 @@ Dotted is KeyList {
 }
 
 test "three dots in a row are refused outside quotes" {
-  expect named<Listed<Dotted>>(each("1...5", "1....5", "...", "x...y")) fails :bad_form(_)
+  expect KeySet<Listed<Dotted>>.from_pattern(
+    each("1...5", "1....5", "...", "x...y")
+  ) fails :bad_form(_)
   expect named<Listed<Dotted>>(each("1. .. .5", `"1."..".5"`)) == `{1., "...", .5}`
   expect named<Listed<Dotted>>(`"..."`) == `{"..."}`
 }
 
-type Visit = (Day, Either<Class, Mark>?)
+type DayAndMore = (Day, Either<Class, Mark>?)
 
 test "a misshapen pattern has bad form" {
   pattern = each(
@@ -74,25 +75,26 @@ test "a misshapen pattern has bad form" {
     `(mon, some(right("*" x)))`,
     `(mon, some(right("\xff")))`,
   )
-  expect named<Visit>(" {pattern} ") fails PatternFault.bad_form(text) and text == pattern
-  expect named<DayOrNumber>("none..some(left(mon))") fails :bad_form(_)
+  expect KeySet<DayAndMore>.from_pattern(" {pattern} ") fails PatternFault.bad_form(text)
+    and text == pattern
+  expect KeySet<DayOrNumber>.from_pattern("none..some(left(mon))") fails :bad_form(_)
 }
 
 test "a word that names no key is given as it was written" {
-  expect named<Visit>("(Mon, *)") fails :unknown_key("Mon")
-  expect named<Visit>("(mon.. sun, *)") fails :unknown_key("sun")
-  expect named<Visit>("(m*, *)") fails :unknown_key("m*")
-  expect named<Visit>("(*, some(left(nothing)))") fails :unknown_key("nothing")
-  expect named<Visit>(`(*, some(right("a, b")))`) fails :unknown_key(`"a, b"`)
-  expect named<Level>("low..high") fails :unknown_key("high")
+  expect KeySet<DayAndMore>.from_pattern("(Mon, *)") fails :unknown_key("Mon")
+  expect KeySet<DayAndMore>.from_pattern("(mon.. sun, *)") fails :unknown_key("sun")
+  expect KeySet<DayAndMore>.from_pattern("(m*, *)") fails :unknown_key("m*")
+  expect KeySet<DayAndMore>.from_pattern("(*, some(left(nothing)))") fails :unknown_key("nothing")
+  expect KeySet<DayAndMore>.from_pattern(`(*, some(right("a, b")))`) fails :unknown_key(`"a, b"`)
+  expect KeySet<Level>.from_pattern("low..high") fails :unknown_key("high")
 }
 
 test "a fault prints on one line" {
-  expect named<Day>("mon\ntue") fails fault and "{fault}" == `unknown key: mon\x0atue`
+  expect KeySet<Day>.from_pattern("mon\ntue") fails fault and "{fault}" == `unknown key: mon\x0atue`
 }
 
 test "deep brackets are refused like any others" {
-  expect named<Visit>("(".repeat(1_000_000)) fails :bad_form(_)
+  expect KeySet<DayAndMore>.from_pattern("(".repeat(1_000_000)) fails :bad_form(_)
 }
 
 type Huge = Below<5_000_000_000>

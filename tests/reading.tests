@@ -1,18 +1,12 @@
 // Reading a table into a builder.
 
 import totalmap { Assignment, BadLine, Below, Builder, Finite, KeyList, Listed, TotalMap, all_keys }
-import ./samples { Day, Level, Mark, Weekday }
+import ./helpers { report_of }
+import ./samples { Day, Level, Mark, Visit }
 
-type Class = adult | child | staff
-type Visit = (Weekday, (Class, Below<24>))
 data NotANumber { text: Text }
 
 fn whole_number(text: Str) -> Int { text.to_int() else fail NotANumber { text } }
-
-fn report_of<K: Finite>(builder: Builder<K, Int>) -> Text {
-  _ = builder.finish() catch report { return "{report}" }
-  "finished"
-}
 
 fn weekday_fares(line_end: Str = "\n") -> Builder<Visit, Int> {
   lines = [

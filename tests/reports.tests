@@ -1,22 +1,14 @@
 // A printed report: its totals, the order of its lines, and keys and sources that are odd texts.
 
 import totalmap { Below, Builder, Conflict, Finite, KeyList, KeySet, Listed, Unfinished }
-import ./samples { Place }
-
-fn printed_report<K: Finite>(builder: Builder<K, Int>) -> Text {
-  _ = builder.finish() catch report { return "{report}" }
-  panic("the builder shouldn't have finished")
-}
-
-type Day = mon | tue | wed | thu | fri | sat | sun
-type Class = adult | child | staff
-type Visit = (Day, (Class, Below<24>))
+import ./helpers { report_of }
+import ./samples { Place, Visit }
 
 test "the totals and a conflict come before a weekend of gaps" {
   var builder = Builder<Visit, Int>.new()
   builder.set_slice(KeySet<Visit>.matching(key => key.0 is not :sat | :sun), 400, "base")
   builder.set((:mon, (:staff, 9)), 0, "perk")
-  report = printed_report(builder)
+  report = report_of(builder)
   lines = report.lines()
   expect lines.size == 146 and lines[145] == "(sun, (staff, 23)) has no value"
   expect lines[..3] == [
@@ -28,7 +20,7 @@ test "the totals and a conflict come before a weekend of gaps" {
 
 test "both totals always appear, and a key with two conflicts counts twice" {
   var builder = Builder<Bool, Int>.new()
-  expect printed_report(builder) == """
+  expect report_of(builder) == """
     0 conflicts, 2 missing keys
     false has no value
     true has no value
@@ -37,7 +29,7 @@ test "both totals always appear, and a key with two conflicts counts twice" {
   builder.set(false, 1, "a")
   builder.set(false, 2, "b")
   builder.set(false, 3, "c, d")
-  expect printed_report(builder) == """
+  expect report_of(builder) == """
     2 conflicts, 1 missing key
     false has different values from a and from b
     false has different values from a and from c, d
@@ -45,7 +37,7 @@ test "both totals always appear, and a key with two conflicts counts twice" {
     """
 
   builder.set(true, 1, "e")
-  expect printed_report(builder) == """
+  expect report_of(builder) == """
     2 conflicts, 0 missing keys
     false has different values from a and from b
     false has different values from a and from c, d
@@ -57,7 +49,7 @@ test "two gaps that differ only in where a comma falls can be told apart" {
   keys = gaps.map(((from, to)) => (place(from), place(to)))
   var builder = Builder<(Place, Place), Int>.new()
   builder.set_slice(KeySet.of(keys).complement(), 1, "the rest")
-  expect printed_report(builder) == """
+  expect report_of(builder) == """
     0 conflicts, 2 missing keys
     ("Portland, OR", east) has no value
     (Portland, "OR, east") has no value
@@ -74,7 +66,7 @@ Goods is KeyList {
 }
 
 test "a line break can be told from a text that spells its escape" {
-  expect printed_report(Builder<Listed<Goods>, Int>.new()).lines() == [
+  expect report_of(Builder<Listed<Goods>, Int>.new()).lines() == [
     "0 conflicts, 3 missing keys",
     `"net\x0aprice" has no value`,
     `"net\\x0aprice" has no value`,

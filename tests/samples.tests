@@ -39,6 +39,11 @@ pub type Mark = Listed<Marks>
 pub type Weekday = mon | tue | wed | thu | fri | sat | sun
 pub type DayOrNumber = Either<Weekday, Below<3>>?
 
+pub type Visitor = adult | child | staff
+
+// A day, who came, and the hour.
+pub type Visit = (Weekday, (Visitor, Below<24>))
+
 // A user's own domain, in which two keys share a label.
 pub data Level { rank: Below<3> }
 

@@ -1,6 +1,7 @@
 // The two rules about tables: a line assigns just its own keys, and what's written reads back.
 
 import totalmap { Below, Builder, Either, Finite, KeyList, KeySet, Listed, TotalMap, position_of }
+import ./helpers { short_texts }
 import ./samples { Class, Day, Mark, Nested }
 
 // The model, which uses none of the package's functions: a pattern, and the labels that it names.
@@ -191,17 +192,12 @@ type Lookalikes {}
 
 Lookalikes is KeyList {
   Item = Text
-  items = spellings()
-}
-
-fn spellings() -> List<Text> {
-  parts = ["\u{feff}", "", "a", "\t", "\n"] + pieces
-  Set.of(parts.flat_map(a => parts.flat_map(b => parts.map(c => "{a}{b}{c}")))).keys()
+  items = short_texts(["\u{feff}", "a", "\t", "\n"] + pieces, 3)
 }
 
 test "keys and values that look like a table's own punctuation read back" {
-  expect_round_trip<Listed<Lookalikes>>(spellings())
-  expect_round_trip<(Listed<Lookalikes>?, Either<Bool, Below<0>>)>(spellings().reversed())
-  expect_round_trip<(Mark, Listed<Lookalikes>)>(spellings())
+  expect_round_trip<Listed<Lookalikes>>(Lookalikes.items)
+  expect_round_trip<(Listed<Lookalikes>?, Either<Bool, Below<0>>)>(Lookalikes.items.reversed())
+  expect_round_trip<(Mark, Listed<Lookalikes>)>(Lookalikes.items)
   expect_round_trip<Below<0>>([])
 }
