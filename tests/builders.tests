@@ -1,7 +1,7 @@
 import totalmap { Assignment, Below, Builder, Conflict, Unfinished }
 import ./samples { Class, Day }
 
-test "it names the missing keys, and finishes once they're set" {
+test "a builder names the missing keys, and finishes once they're set" {
   var builder = Builder<Day, Int>.new()
   builder.set(:tue, 2, "a")
   expect builder.finish() fails Unfinished { missing: [:mon, :wed], conflicts: [] }

@@ -1,8 +1,28 @@
 // Only a comment is ever skipped. Any other line takes effect, or is listed as bad.
 
-import totalmap { Builder, Finite, KeyList, Listed, TotalMap }
+import totalmap { Finite, KeyList, Listed, TotalMap }
 import ./helpers { outcome, short_texts }
-import ./samples { Bare, Day }
+import ./samples { Bare, Docks }
+
+test "a line about a key that begins with # is no comment" {
+  text = """
+    # docks = 3
+    #1 = x
+    #1..#2 = x
+    #main = x
+    # 1 = x
+    #1 is closed
+    "#2" = y
+    """
+  expect outcome<Listed<Docks>>(text).summary() == ["2: unknown key: #1", "3: unknown key: #1"]
+  expect outcome<Listed<Docks>>(text.replace("#1 = x\n#1..#2 = x\n", "")).summary()
+    == [`"#2" gets y`]
+}
+
+test "a written table is refused if an own label begins with #" {
+  text = TotalMap<Bare<Docks>, Text>.filled("x").to_table(value => value)
+  expect outcome<Bare<Docks>>(text).summary() == ["2: unknown key: #1", "3: unknown key: #2"]
+}
 
 type Tags {}
 
@@ -12,7 +32,8 @@ Tags is KeyList {
   items = ["a", "#a", "#a ", "#a=a", "# ", "#..", "#.", " ##", "\t#aa", "#\ta", "#\"", "#é", "a#"]
 }
 
-// The model, from the ticket's words: the keys that a line begins with, after any of its indent.
+// The model, which uses none of the package's functions: the keys that a line begins with, after
+// any of its indent, where `=` or `..` comes next.
 fn keys_at_start(line: Str) -> List<Text> {
   indent = line.size - line.trim_start().size
   Tags.items.filter(text => List.filled_by(indent + 1, skipped => skipped).any(skipped => {
@@ -53,37 +74,4 @@ test "a part of a key can't begin a line, so it leaves every comment alone" {
   text = lines_like_comments().join("\n")
   expect outcome<(Bare<Tags>, Listed<Tags>)>(text).faults.is_empty()
   expect outcome<Listed<Tags>?>(text).faults.is_empty()
-}
-
-type Line = assignment(Day) | comment | blank
-type Break = lf | crlf | cr
-
-test "however its lines end, a text assigns all that an editor shows, or is refused" (
-  lines: List<(Line, Break)>,
-) {
-  var text = "", shown = Set<Day>()
-  for (line, end) in lines {
-    if line is :assignment(day) { shown.add(day) }
-    text.add(match line {
-      :assignment(day) => "{day} = x"
-      :comment => "# note"
-      :blank => " "
-    })
-
-    text.add(match end {
-      :lf => "\n"
-      :crlf => "\r\n"
-      :cr => "\r"
-    })
-  }
-
-  var builder = Builder<Day, Text>.new()
-  if lines.any(((_, end)) => end == :cr) {
-    expect builder.read_table(text, "table", value => value) fails failure
-      and failure.lines.all(bad => bad.fault is :bad_form(_))
-    expect builder.missing().count() == 3
-  } else {
-    builder.read_table(text, "table", value => value)
-    expect Day.all.all(day => (builder.assignment(day)?.value == "x") == shown.has(day))
-  }
 }

@@ -13,7 +13,7 @@ test "spaces and tabs around the parts are ignored" {
   expect found<(Day, Mark?)>(" (\ttue ,some ( New York\t) ) ") == "(tue, some(New York))"
 }
 
-test "otherwise a part is spelled as it prints" {
+test "a part is spelled as it prints, but for the blanks around it" {
   expect found<DayOrNumber>(
     each(
       "some(*)",

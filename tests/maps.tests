@@ -3,7 +3,7 @@ import ./samples { Class, Day, Nested }
 
 type Step = put(Nested, u8) | add(Nested, u8)
 
-test "it behaves like a Map that has every key" (steps: List<Step>) {
+test "a map behaves like a Map that has every key" (steps: List<Step>) {
   var map = TotalMap<Nested, Int>.filled(7), model = Map.of(all_keys<Nested>(), key => (key, 7))
   for step in steps {
     match step {

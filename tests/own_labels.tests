@@ -1,7 +1,42 @@
 // A user's own labels have no quotes, so they may look like patterns, values or one another.
 
-import totalmap { Below, Builder, Either, Finite, KeySet, TotalMap, all_keys, key_from_label }
-import ./helpers { outcome }
+import totalmap {
+  Below, Builder, Either, Finite, KeyList, KeySet, TotalMap, all_keys, key_from_label,
+}
+import ./helpers { named, outcome }
+import ./samples { Bare, Signs, Weekday }
+
+test "an own label that holds = is refused, alone or as an end of a range" {
+  line = each("<=..> = x", "< .. <= = x", "<..>= = x", "<= = x")
+  expect outcome<Bare<Signs>>(line).summary() is [only] and only.starts_with("1: ")
+  expect outcome<Bare<Signs>>("<..> = x").summary()
+    == ["< gets x", "<= gets x", ">= gets x", "> gets x"]
+}
+
+type Sizes {}
+
+Sizes is KeyList {
+  Item = Text
+  items = ["S", "M", "L", "M "]
+}
+
+test "an own label that ends in a blank is refused as an end of a range" {
+  expect named<Bare<Sizes>>(each("M ", "S..M ", "M ..M ", "M ..L")) == "unknown key: M "
+  expect named<(Bare<Sizes>, Weekday)>("(S..M , mon)") == "unknown key: M "
+  expect outcome<Bare<Sizes>>("S..M  = 2").summary() == ["1: unknown key: M "]
+}
+
+test "blanks that spell no own label are ignored, and the space before = is the table's" {
+  expect named<Bare<Sizes>>("S..M") == `{S, M}`
+  expect named<Bare<Sizes>>("S .. L") == `{S, M, L}`
+  expect named<Bare<Sizes>>("*") == `{S, M, L, M }`
+  expect outcome<Bare<Sizes>>("S..M = 2").summary() == ["S gets 2", "M gets 2"]
+}
+
+test "a range's first fault is the one that's reported" {
+  expect named<Bare<Sizes>>("XL..M ") == "unknown key: XL"
+  expect named<Bare<Sizes>>(each("M ..XL", "L..M ")) == "unknown key: M "
+}
 
 const plain: List<Text> = ["a", "b", "none", "a b", "a."]
 
@@ -67,17 +102,17 @@ test "a label that would need quotes is refused, and never hides or stands for a
   })
 }
 
-test "it's still refused when someone has lined it up with others" {
+test "a label that would need quotes is refused when someone has lined it up with others" {
   expect outcome<Own>(each("  *   = 1", "*=1", "\ta..b\t= 1", " a = b   = 1")).keys().is_empty()
   expect KeySet<(Bool, Own)>.from_pattern("( true ,   * )") fails :unknown_key("*")
 }
 
-test "so is one that begins with a blank" {
+test "a label that begins with a blank is refused when more blanks come before it" {
   expect KeySet<Own>.from_pattern(each("\t a", "a..  a", "  a..none")) fails :unknown_key(" a")
   expect outcome<(Bool, Own)>("(true,   a) = 1").keys().is_empty()
 }
 
-test "it's refused at either end of a range, whatever the other end is" {
+test "a label that would need quotes is refused at either end of a range, whatever the other is" {
   for low in own_labels {
     for high in own_labels {
       if plain.has(low) and plain.has(high) { continue }
@@ -97,7 +132,7 @@ test "a label before .. does no harm if it can't be a range's end there" {
   expect outcome<Own>("a = b..c").keys() == [Own.key_at(0)]
 }
 
-test "patterns and values that spell no such label are read as usual" {
+test "patterns and values that spell no awkward label are read as usual" {
   expect KeySet<Own>.from_pattern("a..none").count() == 3
   expect KeySet<(Own, Bool)>.from_pattern("*").count() == 58
   expect outcome<Own>(each("a = b", `a = "b c = d"`, "a=b")).keys() == [Own.key_at(0)]

@@ -1,8 +1,8 @@
 // From a pattern to a set.
 
 import totalmap { Below, Either, Finite, KeyList, KeySet, Listed, PatternFault, all_keys }
-import ./helpers { named }
-import ./samples { Class, Day, DayOrNumber, Level, Mark, Weekday }
+import ./helpers { named, outcome }
+import ./samples { Class, Day, DayOrNumber, Level, Mark, Visit, Visitor, Weekday }
 
 test "a star stands for the whole key, or for a part at any depth" {
   expect KeySet<DayOrNumber>.from_pattern("*").count() == 11
@@ -78,6 +78,20 @@ test "a misshapen pattern has bad form" {
   expect KeySet<DayAndMore>.from_pattern(" {pattern} ") fails PatternFault.bad_form(text)
     and text == pattern
   expect KeySet<DayOrNumber>.from_pattern("none..some(left(mon))") fails :bad_form(_)
+}
+
+test "a word where a pair belongs has bad form" {
+  line = each("(mon, adult, 3) = 2", "(mon, adult) = 2", "mon = 2")
+  expect outcome<Visit>(line).summary() == ["1: bad form: {line}"]
+  expect outcome<Visit>("(mon, (adlut, 3)) = 2").summary() == ["1: unknown key: adlut"]
+  expect outcome<Visit>("(mno, adult, 3) = 2").summary() == ["1: unknown key: mno"]
+}
+
+test "a word that doesn't fit an alternative or an optional key has bad form" {
+  word = each("mon", "some", "left", "mno", `"mon"`)
+  expect named<Weekday?>(word) == "bad form: {word}"
+  expect named<Either<Weekday, Visitor>>(word) == "bad form: {word}"
+  expect named<Weekday?>("some(mno)") == "unknown key: mno"
 }
 
 test "a word that names no key is given as it was written" {

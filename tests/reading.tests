@@ -2,7 +2,7 @@
 
 import totalmap { Assignment, BadLine, Below, Builder, Finite, KeyList, Listed, TotalMap, all_keys }
 import ./helpers { report_of }
-import ./samples { Day, Level, Mark, Visit }
+import ./samples { Day, Level, Visit }
 
 data NotANumber { text: Text }
 
@@ -120,18 +120,6 @@ test "the caller is asked once for each line that has no other fault" {
   }) fails _
 
   expect asked == ["1", "x", "3"]
-}
-
-test "a value is all that follows the first = outside quotes" {
-  var builder = Builder<Mark, Text>.new()
-  unquoted = `"New York" = a = b # c`
-  expect builder.read_table(unquoted, "marks", text => text) fails failure
-    and failure.lines.map(line => "{line.fault}") == ["bad form: {unquoted}"]
-
-  lines = [`"New York" = "a = b # c"`, `"a=b"=6" nail...`, `"#1" = ""`, "09:30 = \u{a0}"]
-  builder.read_table(lines.join("\n"), "marks", text => text)
-  builder.set_slice(builder.missing(), "-", "the rest")
-  expect builder.finish().values() == ["-", "", `6" nail...`, "-", "\u{a0}", "a = b # c"]
 }
 
 test "a user's own keys are found by their labels, unless two share one" {

@@ -65,3 +65,19 @@ pub Bare<L> is Finite {
   fn key_at(position: Size) -> Self { Bare { key: Listed<L>.key_at(position) } }
   fn label(self) -> Text { "{@key}" }
 }
+
+// Texts that hold the `=` of a table's line.
+pub type Signs {}
+
+pub Signs is KeyList {
+  Item = Text
+  items = ["<", "<=", ">=", ">"]
+}
+
+// Texts that begin as a comment does.
+pub type Docks {}
+
+pub Docks is KeyList {
+  Item = Text
+  items = ["main", "#1", "#2"]
+}

@@ -12,7 +12,7 @@ type Step =
   | intersection(List<Wide>)
   | difference(List<Wide>)
 
-test "it behaves like a Set" (steps: List<Step>) {
+test "a set behaves like a Set" (steps: List<Step>) {
   var set = KeySet<Wide>.empty(), model = Set<Wide>()
   for step in steps {
     match step {

@@ -101,7 +101,7 @@ test "any pattern that loses a pair of brackets has bad form" {
   expect_brackets_missed<(Day, (Bool, Class))>(pairs(days, pairs(bools, classes)))
 }
 
-test "unless a star then stands for a whole pair, and puts a word in the wrong part" {
+test "a pattern that loses brackets has an unknown key only if a star then stands for a whole pair" {
   for text in pairs(pairs(days, bools), marks).flat_map(pattern => unbracketed(pattern.text)) {
     misplaced = ["false", "true"].first_where(word => text.starts_with("(*, {word}"))
     expected = if misplaced is some(word) { "unknown key: {word}" } else { "bad form: {text}" }
