@@ -1,6 +1,6 @@
-// Reading a table into a builder.
+// Reading a table into a builder: the sources that its lines get, and how bad lines are reported.
 
-import totalmap { Assignment, BadLine, Below, Builder, Finite, KeyList, Listed, TotalMap, all_keys }
+import totalmap { Assignment, BadLine, Builder }
 import ./helpers { report_of }
 import ./samples { Day, Level, Visit }
 

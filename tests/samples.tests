@@ -81,3 +81,8 @@ pub Docks is KeyList {
   Item = Text
   items = ["main", "#1", "#2"]
 }
+
+// What means something in a table, and a character that takes two bytes.
+pub const table_pieces: List<Text> = [
+  "(", ")", ",", "*", ".", "..", "=", "\"", "\\", " ", "\r", "é", "none", "some(", "true", "#",
+]

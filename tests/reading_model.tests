@@ -1,8 +1,7 @@
-// The two rules about tables: a line assigns just its own keys, and what's written reads back.
+// Reading, compared with a model that lists every pattern of a domain and the keys that it names.
 
-import totalmap { Below, Builder, Either, Finite, KeyList, KeySet, Listed, TotalMap, position_of }
-import ./helpers { short_texts }
-import ./samples { Class, Day, Mark, Nested }
+import totalmap { Below, Builder, Either, Finite, KeySet }
+import ./samples { Class, Day, Mark, Nested, table_pieces }
 
 // The model, which uses none of the package's functions: a pattern, and the labels that it names.
 data Pattern { text: Text, labels: List<Text> }
@@ -144,10 +143,6 @@ test "reading texts is the same as setting their slices in order" (texts: List<L
 
 type Piece = u8 where it < 16
 
-const pieces: List<Text> = [
-  "(", ")", ",", "*", ".", "..", "=", "\"", "\\", " ", "\r", "é", "none", "some(", "true", "#",
-]
-
 test "a damaged line is read or refused, and a refusal changes nothing" (
   line: Line,
   edits: List<(u8, Piece?)>,
@@ -156,7 +151,7 @@ test "a damaged line is read or refused, and a refusal changes nothing" (
   for (place, piece) in edits {
     at = place % (chars.size + 1)
     if piece is some(index) {
-      chars.insert(at, pieces[index])
+      chars.insert(at, table_pieces[index])
     } else if at < chars.size {
       _ = chars.remove(at)
     }
@@ -169,35 +164,4 @@ test "a damaged line is read or refused, and a refusal changes nothing" (
       expect_alike(builder, before)
     }
   }
-}
-
-fn expect_round_trip<K: Finite>(texts: [Text]) {
-  map = TotalMap<K, Text>.filled_by(key => texts[position_of(key) % texts.size])
-  var builder = Builder<K, Text>.new()
-  builder.read_table(map.to_table(text => text), "copy", text => text)
-  expect builder.finish() == map
-}
-
-test "a map of any texts reads back" (first: Text, rest: List<Text>) {
-  expect_round_trip<Mark>([first] + rest)
-  expect_round_trip<Nested>([first] + rest)
-}
-
-test "texts that need quotes read back" {
-  expect_round_trip<Mark>(["", " x", `6" nail`, "net\nprice", "1.5", "a = b"])
-}
-
-// Every text of up to three pieces. The first begins with a byte order mark, which has no quotes.
-type Lookalikes {}
-
-Lookalikes is KeyList {
-  Item = Text
-  items = short_texts(["\u{feff}", "a", "\t", "\n"] + pieces, 3)
-}
-
-test "keys and values that look like a table's own punctuation read back" {
-  expect_round_trip<Listed<Lookalikes>>(Lookalikes.items)
-  expect_round_trip<(Listed<Lookalikes>?, Either<Bool, Below<0>>)>(Lookalikes.items.reversed())
-  expect_round_trip<(Mark, Listed<Lookalikes>)>(Lookalikes.items)
-  expect_round_trip<Below<0>>([])
 }
