@@ -24,6 +24,46 @@ test "a written table is refused if an own label begins with #" {
   expect outcome<Bare<Docks>>(text).summary() == ["2: unknown key: #1", "3: unknown key: #2"]
 }
 
+test "a range of keys that begin with # has an unknown key, even in a line with no =" {
+  expect outcome<Listed<Docks>>("#1..#2").summary() == ["1: unknown key: #1"]
+}
+
+type Keypad {}
+
+Keypad is KeyList {
+  Item = Text
+  items = ["0", "#"]
+}
+
+test "where # is a key, a comment that goes on with = or .. is refused" {
+  expect outcome<Listed<Keypad>>(each("# ====", "# ...")).summary() == ["1: unknown key: #"]
+  expect outcome<Listed<Keypad>>("# note").summary().is_empty()
+  expect outcome<Listed<Keypad>>(`"#" = x`).summary() == [`"#" gets x`]
+}
+
+type Twins {}
+
+Twins is KeyList {
+  Item = Text
+  items = ["ab ", " #c", "#a ", " #a", "#b", "#b\t", "#d\t ", " #d\t", "#e", "#e "]
+}
+
+fn expect_blamed(line: Str, key: Str) {
+  expect outcome<Listed<Twins>>(line).summary() == ["1: unknown key: {key}"]
+  expect outcome<Bare<Twins>>(line).summary() == ["1: unknown key: {key}"]
+}
+
+test "of the keys that a line may be about, the longest is named that leaves the table its space" {
+  expect_blamed("#b\t = x", `#b\x09`)
+  expect_blamed("#e = x", "#e")
+  expect_blamed("#a = x", "#a ")
+}
+
+test "of two such keys of one size, the one is named whose indent came first at that size" {
+  expect_blamed(" #a  = x", " #a")
+  expect_blamed(" #d\t  = x", `#d\x09 `)
+}
+
 type Tags {}
 
 // Some begin with others, and some hold blanks or a table's punctuation.

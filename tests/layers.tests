@@ -1,7 +1,7 @@
 // Laying one builder over another.
 
 import totalmap { Assignment, Below, Builder, Conflict, KeySet, Unfinished, all_keys }
-import ./samples { Day, Visit }
+import ./samples { Day, Visit, Weekday }
 
 type Rates = Builder<Visit, Int>
 
@@ -69,6 +69,20 @@ test "a later entry is compared with the value that won" {
   expect clashing.finish() fails report and "{report}" == """
     1 conflict, 0 missing keys
     (mon, (staff, 9)) has different values from staff:1 and from desk
+    """
+}
+
+test "a later table is compared with the value that won, in whichever layer that was" {
+  var base = Builder<Weekday, Text>.new(), weekend = Builder<Weekday, Text>.new()
+  base.read_table("* = a", "base", text => text)
+  weekend.read_table("sat..sun = b", "weekend", text => text)
+
+  var rates = weekend.laid_over(base)
+  rates.read_table("# late\nfri..sat = a\nfri = c", "late", text => text)
+  expect rates.finish() fails report and "{report}" == """
+    2 conflicts, 0 missing keys
+    sat has different values from weekend:1 and from late:2
+    fri has different values from base:1 and from late:3
     """
 }
 

@@ -1,8 +1,17 @@
-// Where a table's lines end.
+// Where a table's lines begin and end.
 
 import totalmap { Builder, Listed }
 import ./helpers { outcome }
 import ./samples { Day, Docks, Weekday }
+
+test "a byte order mark is part of the first line, unless the caller trims it" {
+  mark = "\u{feff}"
+  expect outcome<Weekday>("{mark}mon = x").summary() == ["1: unknown key: {mark}mon"]
+
+  text = "{mark}# note\nmon = x"
+  expect outcome<Weekday>(text).summary() == ["1: bad form: {mark}# note"]
+  expect outcome<Weekday>(text.trim_prefix("\u{feff}")).summary() == ["mon gets x"]
+}
 
 test "a CR that isn't part of a CRLF has bad form, even in a comment" {
   expect outcome<Weekday>("# note\rmon = x\r").summary() == [`1: bad form: # note\x0dmon = x\x0d`]

@@ -39,6 +39,45 @@ test "a range's first fault is the one that's reported" {
   expect named<Bare<Sizes>>(each("M ..XL", "L..M ")) == "unknown key: M "
 }
 
+type Fits {}
+
+Fits is KeyList {
+  Item = Text
+  items = ["S", "M", " M"]
+}
+
+test "where a label has a twin that begins with a blank, more blanks before it are refused" {
+  expect outcome<Bare<Fits>>(each("  M = 2", "S ..  M = 2")).summary() == ["1: unknown key:  M"]
+  expect outcome<Bare<Fits>>("M = 2").summary() == ["M gets 2"]
+  expect outcome<Bare<Fits>>("  S = 2").summary() == ["S gets 2"]
+}
+
+type Paddings {}
+
+Paddings is KeyList {
+  Item = Text
+  items = ["L ", "  M", " M", "M  ", "M "]
+}
+
+test "of several labels that a padded word may be, the same one is always named" {
+  expect named<Bare<Paddings>>("   M") == "unknown key:   M"
+  expect named<Bare<Paddings>>("   M  ") == "unknown key: M  "
+  expect outcome<Bare<Paddings>>("   M   = 2").summary() == ["1: unknown key: M "]
+}
+
+type Tabbed {}
+
+Tabbed is KeyList {
+  Item = Text
+  items = ["a", "a\tb"]
+}
+
+test "a label with an unsafe character is written as bytes, and is then refused" {
+  text = TotalMap<Bare<Tabbed>, Text>.filled("#").to_table(value => value)
+  expect text.lines() == [`a = "#"`, `a\x09b = "#"`]
+  expect outcome<Bare<Tabbed>>(text).summary() == [`2: unknown key: a\x09b`]
+}
+
 const plain: List<Text> = ["a", "b", "none", "a b", "a."]
 
 const awkward: List<Text> = [

@@ -2,7 +2,7 @@
 
 import totalmap { Builder, Listed }
 import ./helpers { outcome }
-import ./samples { Mark, Signs, Weekday }
+import ./samples { Bare, Mark, Signs, Weekday }
 
 test "a value is all that follows the first = outside quotes" {
   var builder = Builder<Mark, Text>.new()
@@ -28,4 +28,16 @@ test "a listed text that holds = needs its quotes" {
   expect outcome<Listed<Signs>>(line).summary() == ["1: bad form: {line}"]
   expect outcome<Listed<Signs>>(`"<=" = x`).summary() == [`"<=" gets x`]
   expect outcome<Listed<Signs>>(`< = "= x"`).summary() == ["< gets = x"]
+}
+
+test "a line's only = ends its pattern, even if it could be part of a key" {
+  expect outcome<Listed<Signs>>("<= x").summary() == ["< gets x"]
+  expect outcome<Bare<Signs>>("<= x").summary() == ["< gets x"]
+}
+
+test "escapes only count inside quotes, and a # doesn't begin a comment in a value" {
+  expect outcome<Weekday>(`mon = "\xC3\xa9"`).summary() == ["mon gets é"]
+  expect outcome<Weekday>("mon = #").summary() == ["mon gets #"]
+  expect outcome<Weekday>(`mon = a\n`).summary() == [`mon gets a\n`]
+  expect outcome<Weekday>(`mon = "a\n"`).summary() == [`1: bad form: mon = "a\n"`]
 }
