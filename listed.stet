@@ -59,7 +59,7 @@ pub Listed<L> is Finite {
 
   fn key_at(position: Size) -> Self { Listed { index: position } }
   fn label(self) -> Text { label_for("{self}") }
-  fn label_shape() -> Shape { :listed(listed_position<L>(_), listed_hash_key<L>(_)) }
+  fn label_shape() -> Shape { :listed(listed_position<L>(_), listed_key_in_comment<L>(_)) }
 }
 
 // The position of the value that prints as each text, or none if several do.
@@ -78,15 +78,19 @@ fn listed_position<L: KeyList>(word: Str) -> Size? {
   try text_positions<L>.get(text)
 }
 
-const hash_keys<L: KeyList>: HashKeys = hash_keys_among(L.items)
+const texts_like_comments<L: KeyList>: UnreadableLabels = like_comments_among(L.items)
 
-fn hash_keys_among<T: Shown>(items: [T]) -> HashKeys {
-  var keys = HashKeys {}
-  for item in items { keys.add("{item}") }
-  keys
+fn like_comments_among<T: Shown>(items: [T]) -> UnreadableLabels {
+  var texts = UnreadableLabels {}
+  for item in items {
+    text = "{item}"
+    if begins_like_comment(text) { texts.add(text) }
+  }
+
+  texts
 }
 
-fn listed_hash_key<L: KeyList>(line: Str) -> Text? { hash_keys<L>.at_start(line) }
+fn listed_key_in_comment<L: KeyList>(line: Str) -> Text? { texts_like_comments<L>.in_comment(line) }
 
 // If a list can be used as a domain at all, no value is in it twice.
 pub proof fn no_item_repeats<L: KeyList>() {

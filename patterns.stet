@@ -38,8 +38,6 @@ fn KeySet.selected(keys: Selection) -> KeySet<K> {
   set
 }
 
-const blanks = ascii_set(" \t")
-
 // `line` is the table's line that begins with the pattern, or none if the pattern stands alone.
 type Reader { pattern: Str, line: Str?, rest: Str }
 
@@ -49,14 +47,14 @@ fn read_pattern(edit domain: Part, pattern: Str, line: Str? = none) -> Selection
 
   // `1...5` could run from `1.` to `5`, or from `1` to `.5`.
   if find_unquoted(pattern, ["..."]) is not none { fail reader.bad_form() }
-  keys = reader.read_part(edit domain, if line is none { "" } else { "=" })
+  keys =
+    reader.read_part(edit domain, Ending.at(if line is none { :end_of_text } else { :equals_sign }))
   if not reader.rest.trim_chars(blanks).is_empty() { fail reader.bad_form() }
   keys
 }
 
-// `ending` has the marks that should follow the part. This recurses no deeper than the domain is
-// nested, whatever the text holds.
-fn Reader.read_part(edit self, edit part: Part, ending: Str) -> Selection fails PatternFault {
+// This recurses no deeper than the domain is nested, whatever the text holds.
+fn Reader.read_part(edit self, edit part: Part, ending: Ending) -> Selection fails PatternFault {
   if edit part.shape is :labeled(labels) { @check_labels(edit labels, ending) }
   word = @read_word()
   if word == "*" { return Selection.run(0, part.count) }
@@ -64,10 +62,10 @@ fn Reader.read_part(edit self, edit part: Part, ending: Str) -> Selection fails 
   match edit part.shape {
     :pair(first, second) if word.is_empty() => {
       @require_mark("(")
-      rows = @read_part(edit first, ",")
+      rows = @read_part(edit first, Ending.at(:comma))
       @require_mark(",")
       @rest = @rest.trim_prefix(" ")  // A pair prints this one. Any more may be an own label's.
-      columns = @read_part(edit second, ")" + ending)
+      columns = @read_part(edit second, ending.after_bracket())
       @require_mark(")")
       Selection.pairs(rows, columns, second.count)
     }
@@ -80,7 +78,7 @@ fn Reader.read_part(edit self, edit part: Part, ending: Str) -> Selection fails 
     :labeled(labels) => @read_range(
       word,
       end => try labels.positions.get(end),
-      ahead => labels.awkward_last(ahead, ending),
+      ahead => labels.unreadable.at_part_end(ahead, ending),
     )
     else => fail @bad_form()
   }
@@ -88,21 +86,20 @@ fn Reader.read_part(edit self, edit part: Part, ending: Str) -> Selection fails 
 
 // A user's own label has no quotes, so one like `*`, ` a` or `a = b` would be read as other keys.
 // This refuses it first, whether it stands alone or begins a range.
-fn Reader.check_labels(self, edit labels: Labels, ending: Str) fails PatternFault {
+fn Reader.check_labels(self, edit labels: Labels, ending: Ending) fails PatternFault {
   // A lone pattern needs no memory for the labels that aren't in it.
   labels.collect(label => @line is not none or @pattern.contains(label))
-  awkward = labels.awkward_last(@ahead(), ending) else labels.awkward_low_end(@ahead(), ending)
-  if awkward is some(label) { fail :unknown_key(label) }
+  if labels.unreadable.at_part_start(@ahead(), ending) is some(label) { fail :unknown_key(label) }
 }
 
 // All that's still to be read. It runs on past a line's first `=`, which may be in an own label.
 fn Reader.ahead(self) -> Str { (@line else @pattern)[@pattern.size - @rest.size..] }
 
 // Reads the brackets after `left`, `right` or `some`, whose keys begin at `start`.
-fn Reader.read_case(edit self, edit part: Part, start: Size, ending: Str) -> Selection
+fn Reader.read_case(edit self, edit part: Part, start: Size, ending: Ending) -> Selection
     fails PatternFault {
   @require_mark("(")
-  var keys = @read_part(edit part, ")" + ending)
+  var keys = @read_part(edit part, ending.after_bracket())
   @require_mark(")")
   keys.start += start
   keys
@@ -145,16 +142,4 @@ fn Reader.bad_form(self) -> PatternFault { :bad_form(@pattern.trim_chars(blanks)
 fn Reader.fault_in(self, word: Str) -> PatternFault {
   is_misquoted = word.has('"') and unquote(word) is none
   if word is "" | "*" or is_misquoted { @bad_form() } else { :unknown_key(word) }
-}
-
-// Returns where the first of these marks is, not counting any between double quotes.
-fn find_unquoted(text: Str, marks: [Str]) -> Size? {
-  var is_quoted = false, is_escaped = false
-  for at, byte in text.bytes {
-    if not is_quoted and marks.any(mark => text.bytes[at..].starts_with(mark)) { return at }
-    if byte == '"' and not is_escaped { is_quoted = not is_quoted }
-    is_escaped = is_quoted and byte == '\\' and not is_escaped
-  }
-
-  none
 }

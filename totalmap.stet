@@ -12,10 +12,11 @@ part axes
 part sets
 part builders
 part slices
+part punctuation
 part shapes
+part unreadable_labels
 part selections
 part patterns
-part comments
 part tables
 part label_laws
 part label_reading
