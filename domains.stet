@@ -23,9 +23,7 @@ pub trait Finite: Plain + Key reads, builds {
   label(self) -> Text uses nothing
 
   // How labels lead back to keys. Without a better way, they're compared with each key's own.
-  internal label_shape() -> Shape uses nothing {
-    :labeled(Labels { count: Self.key_count, label_at: label_at<Self>(_) })
-  }
+  internal label_shape() -> Shape uses nothing { :simple(labeled_vocabulary<Self>()) }
 }
 
 // No two keys share a position.
@@ -121,10 +119,5 @@ pub Below<n> is Finite {
   fn position(self) -> Size { Int(self) }
   fn key_at(position: Size) -> Self { Below<n>(position) }
   fn label(self) -> Text { "{self}" }
-  fn label_shape() -> Shape { :indexed(number_position(_, n)) }
-}
-
-fn number_position(word: Str, count: Size) -> Size? {
-  number = try word.to_int()
-  if 0 <= number < count and "{number}" == word { some(number) } else { none }
+  fn label_shape() -> Shape { :simple(:numbers(n)) }
 }

@@ -59,38 +59,8 @@ pub Listed<L> is Finite {
 
   fn key_at(position: Size) -> Self { Listed { index: position } }
   fn label(self) -> Text { label_for("{self}") }
-  fn label_shape() -> Shape { :listed(listed_position<L>(_), listed_key_in_comment<L>(_)) }
+  fn label_shape() -> Shape { :simple(listed_vocabulary<L>()) }
 }
-
-// The position of the value that prints as each text, or none if several do.
-const text_positions<L: KeyList>: Map<Text, Size?> = positions_by_text(L.items)
-
-fn positions_by_text<T: Shown>(items: [T]) -> Map<Text, Size?> {
-  var positions = Map<Text, Size?>()
-  for index, item in items { add_label(edit positions, "{item}", index) }
-  positions
-}
-
-// A value is spelled as its label is, but may have quotes that it doesn't need.
-fn listed_position<L: KeyList>(word: Str) -> Size? {
-  text = unquote(word) else Text(word)
-  if word != label_for(text) and word != quoted(text) { return none }
-  try text_positions<L>.get(text)
-}
-
-const texts_like_comments<L: KeyList>: UnreadableLabels = like_comments_among(L.items)
-
-fn like_comments_among<T: Shown>(items: [T]) -> UnreadableLabels {
-  var texts = UnreadableLabels {}
-  for item in items {
-    text = "{item}"
-    if begins_like_comment(text) { texts.add(text) }
-  }
-
-  texts
-}
-
-fn listed_key_in_comment<L: KeyList>(line: Str) -> Text? { texts_like_comments<L>.in_comment(line) }
 
 // If a list can be used as a domain at all, no value is in it twice.
 pub proof fn no_item_repeats<L: KeyList>() {

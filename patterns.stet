@@ -55,7 +55,10 @@ fn read_pattern(edit domain: Part, pattern: Str, line: Str? = none) -> Selection
 
 // This recurses no deeper than the domain is nested, whatever the text holds.
 fn Reader.read_part(edit self, edit part: Part, ending: Ending) -> Selection fails PatternFault {
-  if edit part.shape is :labeled(labels) { @check_labels(edit labels, ending) }
+  if edit part.shape is :simple(vocabulary) {
+    return @read_simple(edit vocabulary, part.count, ending)
+  }
+
   word = @read_word()
   if word == "*" { return Selection.run(0, part.count) }
 
@@ -73,27 +76,9 @@ fn Reader.read_part(edit self, edit part: Part, ending: Ending) -> Selection fai
     :either(left, right) if word == "right" => @read_case(edit right, left.count, ending)
     :optional(_) if word == "none" => Selection.one(0)
     :optional(inner) if word == "some" => @read_case(edit inner, 1, ending)
-    :indexed(position_of_word) | :listed(position_of_word, _) =>
-      @read_range(word, end => position_of_word(end), _ => none)
-    :labeled(labels) => @read_range(
-      word,
-      end => try labels.positions.get(end),
-      ahead => labels.unreadable.at_part_end(ahead, ending),
-    )
     else => fail @bad_form()
   }
 }
-
-// A user's own label has no quotes, so one like `*`, ` a` or `a = b` would be read as other keys.
-// This refuses it first, whether it stands alone or begins a range.
-fn Reader.check_labels(self, edit labels: Labels, ending: Ending) fails PatternFault {
-  // A lone pattern needs no memory for the labels that aren't in it.
-  labels.collect(label => @line is not none or @pattern.contains(label))
-  if labels.unreadable.at_part_start(@ahead(), ending) is some(label) { fail :unknown_key(label) }
-}
-
-// All that's still to be read. It runs on past a line's first `=`, which may be in an own label.
-fn Reader.ahead(self) -> Str { (@line else @pattern)[@pattern.size - @rest.size..] }
 
 // Reads the brackets after `left`, `right` or `some`, whose keys begin at `start`.
 fn Reader.read_case(edit self, edit part: Part, start: Size, ending: Ending) -> Selection
@@ -105,24 +90,35 @@ fn Reader.read_case(edit self, edit part: Part, start: Size, ending: Ending) -> 
   keys
 }
 
-// Gives the key that `low` names, or the range that it begins. `awkward_in` returns an own label
-// that can't be read, if a text begins with one.
-fn Reader.read_range(
+// Reads a star, a key or a range. An unreadable label would be split into other words, so each end
+// is checked for one before it's read.
+fn Reader.read_simple(
   edit self,
-  low: Str,
-  find: fn(Str) -> Size?,
-  awkward_in: fn(Str) -> Text?,
+  edit vocabulary: Vocabulary,
+  count: Size,
+  ending: Ending,
 ) -> Selection fails PatternFault {
+  if edit vocabulary is :labeled(labels) {
+    if @line is none { labels.collect_for_pattern(@pattern) } else { labels.collect_for_table() }
+  }
+
+  unreadable = vocabulary.unreadable()
+  if unreadable?.at_part_start(@ahead(), ending) is some(label) { fail :unknown_key(label) }
+  low = @read_word()
+  if low == "*" { return Selection.run(0, count) }
   if @rest.starts_with("(") { fail @bad_form() }
-  first = find(low) else fail @fault_in(low)
+  first = vocabulary.position_of(low) else fail @fault_in(low)
   @rest = @rest.strip_prefix("..") else return Selection.one(first)
 
-  if awkward_in(@ahead()) is some(label) { fail :unknown_key(label) }
+  if unreadable?.at_part_end(@ahead(), ending) is some(label) { fail :unknown_key(label) }
   high = @read_word()
-  last = find(high) else fail @fault_in(high)
+  last = vocabulary.position_of(high) else fail @fault_in(high)
   if last < first { fail :backward_range("{low}..{high}") }
   Selection.run(first, last - first + 1)
 }
+
+// All that's still to be read. It runs on past a line's first `=`, which may be in an own label.
+fn Reader.ahead(self) -> Str { (@line else @pattern)[@pattern.size - @rest.size..] }
 
 // Reads up to the next punctuation. The word keeps its quotes, but not the blanks around it.
 fn Reader.read_word(edit self) -> Str {

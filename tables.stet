@@ -131,7 +131,11 @@ fn read_line<V: Owned, E>(
   // An editor may show what follows a CR as another line, which would be lost in this one.
   if line.has('\r') { fail :bad_form(line.trim_chars(blanks)) }
   if line.trim_start_chars(blanks).get(0) is none | some('#') {
-    if domain.key_in_comment(line) is some(key) { fail :unknown_key(key) }
+    // A composed key's label never begins with one of its parts, so those don't count.
+    if edit domain.shape is :simple(vocabulary) {
+      if vocabulary.key_in_comment(line) is some(key) { fail :unknown_key(key) }
+    }
+
     return none
   }
 

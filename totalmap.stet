@@ -14,6 +14,7 @@ part builders
 part slices
 part punctuation
 part shapes
+part vocabularies
 part unreadable_labels
 part selections
 part patterns

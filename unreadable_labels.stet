@@ -21,6 +21,8 @@ fn UnreadableLabels.add(edit self, label: Str) {
   @indents_by_size.get_or_insert(label.size, []).push_unique(indent)
 }
 
+fn UnreadableLabels.is_empty(self) -> Bool { @labels.is_empty() }
+
 // Returns a label that the text begins with, as a whole part or as the low end of a range.
 fn UnreadableLabels.at_part_start(self, text: Str, ending: Ending) -> Text? {
   @at_part_end(text, ending) else @first_before(text, rest => @completes_range(rest, ending))
