@@ -3,19 +3,6 @@
 
 part of totalmap
 
-// Why a pattern was refused. Each case holds the pattern, word or range that's at fault.
-pub type PatternFault = bad_form(Text) | unknown_key(Text) | backward_range(Text)
-
-PatternFault is Shown {
-  fn text(self) -> Text {
-    on_one_line(match self {
-      :bad_form(text) => "bad form: {text}"
-      :unknown_key(word) => "unknown key: {word}"
-      :backward_range(range) => "backward range: {range}"
-    })
-  }
-}
-
 // Returns the key that has this label, or none if there isn't exactly one.
 pub fn key_from_label<K: Finite>(label: Str) -> K? {
   var domain = part_of<K>()

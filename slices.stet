@@ -32,6 +32,23 @@ pub fn Builder.set_slice(edit self, keys: KeySet<K>, value: V, source: Str) {
   }
 }
 
+// Gives one value to the keys that a pattern names. `set_slice` would do, but a KeySet takes time
+// for all the keys that come before its own.
+fn Builder.set_selection(edit self, keys: Selection, value: V, source: Str) {
+  claim every key: K {
+    if keys.has(key.position(), keys.count) {
+      @has_taken(old self, key, value, source)
+    } else {
+      @has_left(old self, key)
+    }
+  }
+
+  shared_source = Frozen.of(Text(source))
+  for index in 0..keys.count {
+    @assign(known_key_at<K>(keys.position(index)), value, shared_source)
+  }
+}
+
 // Assigns every key that has this first part. It's the opposite of `fix_first`.
 pub fn set_row<A: Finite, B: Finite, V: Owned + Copy + Equal>(
   edit builder: Builder<(A, B), V>,

@@ -18,7 +18,10 @@ part vocabularies
 part unreadable_labels
 part selections
 part patterns
-part tables
+part faults
+part table_lines
+part table_reading
+part table_writing
 part label_laws
 part label_reading
 part any_domain
