@@ -104,8 +104,10 @@ fn Reader.read_simple(
   Selection.run(first, last - first + 1)
 }
 
+fn Reader.whole_text(self) -> Str { @line else @pattern }
+
 // All that's still to be read. It runs on past a line's first `=`, which may be in an own label.
-fn Reader.ahead(self) -> Str { (@line else @pattern)[@pattern.size - @rest.size..] }
+fn Reader.ahead(self) -> Str { @whole_text()[@pattern.size - @rest.size..] }
 
 // Reads up to the next punctuation. The word keeps its quotes, but not the blanks around it.
 fn Reader.read_word(edit self) -> Str {
@@ -119,7 +121,7 @@ fn Reader.require_mark(edit self, mark: Str) fails PatternFault {
   @rest = @rest.trim_start_chars(blanks).strip_prefix(mark) else fail @bad_form()
 }
 
-fn Reader.bad_form(self) -> PatternFault { :bad_form(@pattern.trim_chars(blanks)) }
+fn Reader.bad_form(self) -> PatternFault { bad_form_in(@whole_text()) }
 
 // Says why a word names no key. It's only an unknown one if it's spelled as some key might be.
 fn Reader.fault_in(self, word: Str) -> PatternFault {

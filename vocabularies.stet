@@ -10,7 +10,7 @@ internal type Vocabulary =
   | labeled(Labels)
 
 // Labels have to be collected first.
-fn Vocabulary.position_of(self, word: Str) -> Size? {
+inline fn Vocabulary.position_of(self, word: Str) -> Size? {
   match self {
     :numbers(count) => number_position(word, count)
     :listed(texts) => texts.position_of(word)
