@@ -52,14 +52,6 @@ pub fn key_at<K: Finite>(position: Int) -> K? {
   if 0 <= position < K.key_count { some(K.key_at(position)) } else { none }
 }
 
-// `K.key_at`, for a position that was worked out from this domain. An empty domain gives none, but
-// a build can't see that, and refuses a guard that would always fail. So this panics first, as does
-// any code that uses a key as an index. In other domains, the test is left out of the program.
-inline fn known_key_at<K: Finite>(position: Size) -> K {
-  if K.key_count == 0 { panic("an empty domain has no positions") }
-  K.key_at(position)
-}
-
 // Returns all of a domain's keys, in order of position.
 pub fn all_keys<K: Finite>() -> List<K> {
   claim result.size == K.key_count

@@ -18,10 +18,8 @@ pub trait KeyList {
 const item_positions<L: KeyList>: Map<L.Item, Size> = positions_of(L.items)
 
 // One of the values in L's list. A Text or an Int could be anything, so it's checked once, by `of`,
-// and no lookup with the result can miss.
+// and no lookup with the result can miss. empty_domains.stet says why it has both of these rules.
 pub type Listed<L: KeyList> { index: Size } where index < L.items.size or L.items.is_empty()
-  // The `where` spares each lookup a guard, but a build refuses one that can never hold. This says
-  // that an empty list has no keys either.
   claim @index < L.items.size
 
 Listed is Equal
@@ -39,8 +37,7 @@ pub fn Listed.of(item: L.Item) -> Listed<L>? {
 pub fn Listed.item(self) -> L.Item {
   claim if @position() returns position { identical(result, L.items[position]) }
 
-  if L.items.is_empty() { panic("an empty list has no keys") }  // See `known_key_at`.
-  L.items[@index]
+  L.items[known_position<Listed<L>>(@index)]
 }
 
 Listed<L> is Shown {

@@ -40,12 +40,7 @@ pub fn TotalMap.filled_by<K: Finite, V: Owned, E>(value_for: fn(K) -> V fails E)
 }
 
 // Returns the value itself and not a copy, so `map.get(key) += 1` changes it in place.
-pub fn TotalMap.get(self, key: K) -> edit V {
-  // See `known_key_at`. The test's second half shows the prover that no call meets it.
-  position = key.position()
-  if K.key_count == 0 and position >= K.key_count { panic("an empty domain has no keys") }
-  @values[position]
-}
+pub fn TotalMap.get(self, key: K) -> edit V { @values[known_position<K>(key.position())] }
 
 // Replaces a key's value, and returns the one that it had.
 pub fn TotalMap.put(edit self, key: K, take value: V) -> ignorable V {

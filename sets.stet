@@ -109,7 +109,7 @@ pub fn KeySet.keys(self) -> List<K> {
     every i in 0..j { result[i].position() < result[j].position() }
   }
 
-  @bits.list().map(position => known_key_at<K>(position))
+  @bits.list().map(position => K.key_at(known_position<K>(position)))
 }
 
 pub fn KeySet.count(self) -> Size { @bits.count() }

@@ -4,6 +4,7 @@
 pub module
 
 part domains
+part empty_domains
 part composed
 part listed
 part labels
