@@ -35,11 +35,6 @@ Unfinished<K, V> is Shown {
   }
 }
 
-// `with_noun` would put commas in a large count.
-fn counted(count: Size, noun: Str) -> Text {
-  if count == 1 { "1 {noun}" } else { "{count} {noun}s" }
-}
-
 // Like an Assignment, but all the keys of a slice share one copy of the source.
 type Slot<V: Owned> { value: V, source: Frozen<Text> }
 

@@ -3,7 +3,8 @@ part of totalmap
 import type_parts { Nothing }
 
 // A domain: a type whose values correspond one to one with the positions from 0 up to `key_count`.
-// Everything else in the package relies on the claims here, and on nothing else about a key.
+// Maps, sets and builders find a key's place by the claims here alone. Reading also relies on the
+// labels, about which nothing is claimed here, so it refuses one that's shared or could be misread.
 pub trait Finite: Plain + Key reads, builds {
   const key_count: Size
 

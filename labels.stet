@@ -1,11 +1,11 @@
-// Writing any text so that it can't be mistaken for the punctuation or the lines around it.
+// Quoting any text so that it can't be mistaken for the punctuation around it, and undoing that.
 
 part of totalmap
 
 // Returns the label of a listed value that prints as this text.
 fn label_for(text: Str) -> Text {
   // A reader can tell where the label ends, and which text it stands for.
-  claim is_whole(result) and unquoted(result) == text
+  claim is_whole(result) and meaning_of(result) == text
 
   if not could_be_misread(text) {
     proof plain_text_is_whole(text)
@@ -16,15 +16,15 @@ fn label_for(text: Str) -> Text {
 }
 
 fn quoted(text: Str) -> Text {
-  claim is_whole(result) and result.starts_with("\"") and reading(result).value == text
+  claim is_whole(result) and result.starts_with("\"") and decoding(result).value == text
 
   var label = "\""
   for char in text.chars {
-    invariant is_open_label(label, reading(label).value)
-    invariant reading(label).value + _rest == text
+    invariant is_open_label(label, decoding(label).value)
+    invariant decoding(label).value + _rest == text
 
     if char is '"' | '\\' {
-      proof escape_reads_back(label, reading(label).value, u8(Int(char)))
+      proof escape_reads_back(label, decoding(label).value, u8(Int(char)))
       label.add("\\{char}")
     } else {
       add_printable(edit label, char)
@@ -67,35 +67,4 @@ fn could_be_misread(text: Str) -> Bool {
     or text.contains("..")
     or text.bytes.any(byte => byte is '*' | '=' | '#' | ',' | '(' | ')' | '"' | '\\')
     or text.chars.any(char => char.is_unsafe_to_print())
-}
-
-// A source or a user's own label may be any text, so this escapes what could end a line or
-// overwrite it. A listed key's label has none of that left, so it isn't escaped twice.
-fn on_one_line(text: Str) -> Text {
-  var line = ""
-  for char in text.chars { add_printable(edit line, char) }
-  line
-}
-
-fn add_printable(edit text: Text, char: Char) {
-  spec value = reading(old text).value
-  claim if is_open_label(old text, value) and char is not '"' | '\\' {
-    is_open_label(text, value + "{char}")
-  }
-
-  if char.is_unsafe_to_print() {
-    encoded = "{char}"
-    for done, byte in encoded.bytes {
-      invariant if is_open_label(old text, value) {
-        is_open_label(text, value + encoded.bytes[..done])
-      }
-
-      digits = byte.hex(2)
-      proof hex_reads_back(text, value + encoded.bytes[..done], digits[0], digits[1])
-      text.add("\\x{digits}")
-    }
-  } else {
-    proof if char is not '"' | '\\' { plain_bytes_read_back(text, value, "{char}") }
-    text.push_char(char)
-  }
 }

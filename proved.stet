@@ -230,13 +230,6 @@ pub Offsets is KeyList {
 
 pub proof fn listed_numbers_have_clear_labels() { claim has_clear_labels<Listed<Offsets>>() }
 
-// A lookup can't panic either.
-pub fn look_up(map: TotalMap<Mixed, Int>, key: Mixed) -> Int {
-  claim never panics
-
-  map.get(key)
-}
-
 // A write through `get` reaches its own key and no other.
 pub fn write_in_place<K: Finite>(edit map: TotalMap<K, Int>, key: K, value: Int) {
   claim every other: K {
@@ -267,13 +260,6 @@ pub fn compare<K: Finite>(one: TotalMap<K, Int>, other: TotalMap<K, Int>) -> Boo
   }
 
   one == other
-}
-
-// Whatever a builder holds, `finish` gives a map or a report, and never panics.
-pub fn try_finish(builder: Builder<Mixed, Int>) -> TotalMap<Mixed, Int> {
-  claim never panics
-
-  builder.finish()
 }
 
 // The other claims are about calls that return, so these show that no domain makes a call panic.
@@ -353,4 +339,18 @@ pub fn try_pairs<A: Finite, B: Finite>(
   _ = fold_second(map, 0, (take most, _, amount) => max(most, amount))
   set_row(edit builder, key.0, fix_first(map, key.0), "row")
   set_column(edit builder, key.1, fix_second(map, key.1), "column")
+}
+
+// `try_map` and `try_builder` assume that a domain's own `position` and `key_at` return. These two
+// assume nothing of the kind, so they also cover that code in a plain variant, `Bool` and `Below`.
+pub fn look_up(map: TotalMap<Mixed, Int>, key: Mixed) -> Int {
+  claim never panics
+
+  map.get(key)
+}
+
+pub fn try_finish(builder: Builder<Mixed, Int>) -> TotalMap<Mixed, Int> {
+  claim never panics
+
+  builder.finish()
 }

@@ -75,6 +75,30 @@ pub fn KeySet.matching<K: Finite, E>(is_member: fn(K) -> Bool fails E) -> KeySet
   set
 }
 
+// Returns the block of pairs that have one of these first parts and one of these second parts.
+pub fn product<A: Finite, B: Finite>(firsts: KeySet<A>, seconds: KeySet<B>) -> KeySet<(A, B)> {
+  claim every key: (A, B) {
+    result.has(key) == (firsts.has(key.0) and seconds.has(key.1))
+  }
+
+  var pairs = KeySet<(A, B)>.empty()
+  first_keys = firsts.keys()
+  second_keys = seconds.keys()
+  for row, first in first_keys {
+    for column, second in second_keys {
+      invariant every key: (A, B) {
+        pairs.has(key)
+          == ((first_keys[..row].has(key.0) and seconds.has(key.1))
+            or (key.0 == first and second_keys[..column].has(key.1)))
+      }
+
+      pairs.add((first, second))
+    }
+  }
+
+  pairs
+}
+
 pub fn KeySet.has(self, key: K) -> Bool { @bits.has(key.position()) }
 
 // Adds a key, and returns true if it's new.

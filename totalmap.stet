@@ -3,26 +3,36 @@
 
 pub module
 
+// Domains, and how their keys are named.
 part domains
-part empty_domains
 part composed
 part listed
+part empty_domains
 part labels
+part printing
+
+// What's built on a domain.
 part maps
 part axes
 part sets
 part builders
 part slices
-part punctuation
+
+// Reading labels and patterns.
 part shapes
 part vocabularies
 part unreadable_labels
+part punctuation
 part selections
 part patterns
 part faults
+
+// Tables.
 part table_lines
 part table_reading
 part table_writing
+
+// These are only here for the prover.
 part label_laws
-part label_reading
+part quoting_laws
 part any_domain
