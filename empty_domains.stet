@@ -13,10 +13,11 @@
 
 part of totalmap
 
-// Returns the position as it is. The count is a constant, so other domains have no test here.
-inline fn known_position<K: Finite>(position: Size) -> Size {
+// Returns the position as it is. The domain's count is a constant, so the test is left out of the
+// program unless that's 0.
+inline fn known_position(position: Size, count: Size) -> Size {
   // The first half tells the build that the caller goes no further. The second half tells the
   // prover that a position which is in range never panics, whatever the count is.
-  if K.key_count == 0 and position >= K.key_count { panic("an empty domain has no positions") }
+  if count == 0 and position >= count { panic("an empty domain has no positions") }
   position
 }

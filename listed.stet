@@ -37,7 +37,7 @@ pub fn Listed.of(item: L.Item) -> Listed<L>? {
 pub fn Listed.item(self) -> L.Item {
   claim if @position() returns position { identical(result, L.items[position]) }
 
-  L.items[known_position<Listed<L>>(@index)]
+  L.items[known_position(@index, L.items.size)]
 }
 
 Listed<L> is Shown {

@@ -40,7 +40,7 @@ pub fn TotalMap.filled_by<K: Finite, V: Owned, E>(value_for: fn(K) -> V fails E)
 }
 
 // Returns the value itself and not a copy, so `map.get(key) += 1` changes it in place.
-pub fn TotalMap.get(self, key: K) -> edit V { @values[known_position<K>(key.position())] }
+pub fn TotalMap.get(self, key: K) -> edit V { @values[known_position(key.position(), K.key_count)] }
 
 // Replaces a key's value, and returns the one that it had.
 pub fn TotalMap.put(edit self, key: K, take value: V) -> ignorable V {

@@ -7,7 +7,7 @@ part of totalmap
 pub fn key_from_label<K: Finite>(label: Str) -> K? {
   var domain = part_of<K>()
   keys = read_pattern(edit domain, label) catch _ { return none }
-  if keys.layout is :label { some(K.key_at(known_position<K>(keys.start))) } else { none }
+  if keys.layout is :label { some(K.key_at(known_position(keys.start, K.key_count))) } else { none }
 }
 
 // Returns the keys that a pattern names, such as `(mon..fri, *)`.
@@ -20,7 +20,9 @@ fn KeySet.selected(keys: Selection) -> KeySet<K> {
   claim every key: K { result.has(key) == keys.has(key.position(), keys.count) }
 
   var set = KeySet<K>.empty()
-  for index in 0..keys.count { set.add(K.key_at(known_position<K>(keys.position(index)))) }
+  for index in 0..keys.count {
+    set.add(K.key_at(known_position(keys.position(index), K.key_count)))
+  }
 
   set
 }

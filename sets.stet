@@ -133,7 +133,7 @@ pub fn KeySet.keys(self) -> List<K> {
     every i in 0..j { result[i].position() < result[j].position() }
   }
 
-  @bits.list().map(position => K.key_at(known_position<K>(position)))
+  @bits.list().map(position => K.key_at(known_position(position, K.key_count)))
 }
 
 pub fn KeySet.count(self) -> Size { @bits.count() }

@@ -45,7 +45,7 @@ fn Builder.set_selection(edit self, keys: Selection, value: V, source: Str) {
 
   shared_source = Frozen.of(Text(source))
   for index in 0..keys.count {
-    @assign(K.key_at(known_position<K>(keys.position(index))), value, shared_source)
+    @assign(K.key_at(known_position(keys.position(index), K.key_count)), value, shared_source)
   }
 }
 

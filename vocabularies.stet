@@ -97,7 +97,9 @@ fn labeled_vocabulary<K: Finite>() -> Vocabulary {
   :labeled(Labels { count: K.key_count, label_at: label_at<K>(_) })
 }
 
-fn label_at<K: Finite>(position: Size) -> Text { K.key_at(known_position<K>(position)).label() }
+fn label_at<K: Finite>(position: Size) -> Text {
+  K.key_at(known_position(position, K.key_count)).label()
+}
 
 fn Labels.collect(edit self, is_wanted: fn(Str) -> Bool) {
   require not @is_collected
