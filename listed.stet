@@ -18,7 +18,7 @@ pub trait KeyList {
 const item_positions<L: KeyList>: Map<L.Item, Size> = positions_of(L.items)
 
 // One of the values in L's list. A Text or an Int could be anything, so it's checked once, by `of`,
-// and no lookup with the result can miss. empty_domains.stet says why it has both of these rules.
+// and no lookup with the result can miss. empty_domains.stet says why it has a `where` and a claim.
 pub type Listed<L: KeyList> { index: Size } where index < L.items.size or L.items.is_empty()
   claim @index < L.items.size
 

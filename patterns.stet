@@ -36,8 +36,8 @@ fn read_pattern(edit domain: Part, pattern: Str, line: Str? = none) -> Selection
 
   // `1...5` could run from `1.` to `5`, or from `1` to `.5`.
   if find_unquoted(pattern, ["..."]) is not none { fail reader.bad_form() }
-  keys =
-    reader.read_part(edit domain, Ending.at(if line is none { :end_of_text } else { :equals_sign }))
+  ending = Ending.at(if line is none { :end_of_text } else { :equals_sign })
+  keys = reader.read_part(edit domain, ending)
   if not reader.rest.trim_chars(blanks).is_empty() { fail reader.bad_form() }
   keys
 }

@@ -5,8 +5,8 @@
 
 part of totalmap
 
-// A text is only cut at the indents and sizes that some label has, and isn't compared with each
-// label. They're tried in the order that they were added, which decides between labels that tie.
+// A text isn't compared with each label, but is cut at the indents and sizes that some label has.
+// Those are kept in the order that they came, which decides the label that's named if several fit.
 internal type UnreadableLabels {
   labels: Set<Text> = Set(),
   // How many blanks the labels begin with, starting with 0.
