@@ -81,7 +81,7 @@ fn Reader.read_case(edit self, edit part: Part, start: Size, ending: Ending) -> 
 
 // Reads a star, a key or a range. An unreadable label would be split into other words, so each end
 // is checked for one before it's read.
-fn Reader.read_simple(
+inline fn Reader.read_simple(
   edit self,
   edit vocabulary: Vocabulary,
   count: Size,
